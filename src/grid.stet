@@ -1,0 +1,71 @@
+// The map's geometry: its crossings, their names, and the lines between them.
+
+pub const width = 9
+pub const height = 5
+const column_letters = "abcdefghi"
+
+pub type Column = Int where 0 <= it < width
+pub type Row = Int where 0 <= it < height
+
+// A point where tunnels can meet. Players name it like a chess square, with a1 at the top left.
+pub data Crossing { column: Column, row: Row }
+
+pub const nest = Crossing { column: 4, row: 2 }
+
+pub Crossing is Shown {
+  fn text(self) -> Text { "{Char(column_letters[@column])}{@row + 1}" }
+}
+
+// Returns none for a position off the map.
+pub fn Crossing.at(column: Int, row: Int) -> Crossing? {
+  Crossing { column: try Column.of(column), row: try Row.of(row) }
+}
+
+pub fn Crossing.named(name: Str) -> Crossing? {
+  [letter, digit] = name.bytes else return none
+  Crossing.at(try column_letters.bytes.find(letter), Int(try digit.to_digit(10)) - 1)
+}
+
+// Every crossing, in reading order.
+pub fn crossings() -> List<Crossing> {
+  var all = List<Crossing>()
+  for row in 0..height {
+    for column in 0..width { all.push(Crossing { column, row }) }
+  }
+
+  all
+}
+
+// How many steps apart two crossings are. There are no diagonal steps.
+pub fn Crossing.distance(self, other: Crossing) -> Int {
+  (@column - other.column).abs() + (@row - other.row).abs()
+}
+
+pub fn Crossing.neighbors(self) -> List<Crossing> {
+  [(-1, 0), (1, 0), (0, -1), (0, 1)].filter_map(
+    ((across, down)) => Crossing.at(@column + across, @row + down)
+  )
+}
+
+// A deep drift covers the nest and the crossing on each side of it.
+pub fn Crossing.is_under_drift(self) -> Bool { @row == nest.row and @distance(nest) <= 1 }
+
+// Lists every crossing on a line that visits the corners in order. Between two corners that share
+// neither a row nor a column, it runs along the row first.
+pub fn line_through(corners: [Crossing]) -> List<Crossing> {
+  var here = corners.first() else return []
+  var line: List<Crossing> = [here]
+  for corner in corners {
+    while here != corner {
+      if here.column != corner.column {
+        here.column += (corner.column - here.column).sign()
+      } else {
+        here.row += (corner.row - here.row).sign()
+      }
+
+      line.push(here)
+    }
+  }
+
+  line
+}
