@@ -1,0 +1,118 @@
+// What both sides can see: the tunnels, the collapsed crossings and the patches of food.
+import graph
+import ./grid { Crossing, nest }
+
+pub const max_stretch_steps = 5
+pub const collapse_nights = 2
+pub const loads_per_patch = 3
+
+// `load` is the food that one forager brings home.
+pub table Food | load: Int {
+  moss         | 3
+  sedge        | 4
+  berries      | 6
+}
+
+pub type Loads = Int where 1 <= it <= loads_per_patch
+pub data Patch { food: Food, loads_left: Loads = loads_per_patch }
+pub data Collapse { crossing: Crossing, nights_left: Size }
+
+pub type Field {
+  // A tunnel is stored in the direction that it was dug, and can be walked in both.
+  pub readonly tunnels: Set<(Crossing, Crossing)>,
+  pub readonly collapses: List<Collapse>,
+  pub readonly patches: Map<Crossing, Patch>,
+}
+  claim every tunnel in @tunnels { tunnel.0.distance(tunnel.1) == 1 }
+
+pub type BadStretch = too_long(steps: Int) | broken | out_of_reach | already_open
+
+pub fn Field.new(take patches: Map<Crossing, Patch>) -> Field {
+  Field { tunnels: Set(), collapses: [], patches }
+}
+
+pub fn Field.has_tunnel(self, from: Crossing, to: Crossing) -> Bool {
+  @tunnels.has((from, to)) or @tunnels.has((to, from))
+}
+
+pub fn Field.is_dug(self, crossing: Crossing) -> Bool {
+  crossing.neighbors().any(next => @has_tunnel(crossing, next))
+}
+
+pub fn Field.is_collapsed(self, crossing: Crossing) -> Bool {
+  @collapses.any(collapse => collapse.crossing == crossing)
+}
+
+pub fn Field.is_open(self, from: Crossing, to: Crossing) -> Bool {
+  @has_tunnel(from, to) and not @is_collapsed(from) and not @is_collapsed(to)
+}
+
+// The owl can't strike through the drift, or through plants that are still standing.
+pub fn Field.is_sheltered(self, crossing: Crossing) -> Bool {
+  crossing.is_under_drift() or @patches.has(crossing)
+}
+
+pub fn Field.exits(self, from: Crossing) -> List<Crossing> {
+  from.neighbors().filter(to => @is_open(from, to))
+}
+
+// The crossings that a lemming can walk to from the nest.
+pub fn Field.reachable(self) -> Set<Crossing> { graph.reachable([nest], from => @exits(from)) }
+
+pub spec fn is_unbroken(line: [Crossing]) -> Bool {
+  every i in 1..line.size { line[i - 1].distance(line[i]) == 1 }
+}
+
+// A stretch is one short, unbroken line that the lemmings can get to, and that opens something.
+pub fn Field.stretch_fault(self, stretch: [Crossing]) -> BadStretch? {
+  claim if result is none {
+    stretch.size - 1 <= max_stretch_steps and is_unbroken(stretch)
+  }
+
+  if stretch.size - 1 > max_stretch_steps { return :too_long(stretch.size - 1) }
+  var opens_something = false
+  for i in 1..stretch.size {
+    if stretch[i - 1].distance(stretch[i]) != 1 { return :broken }
+    if not @is_open(stretch[i - 1], stretch[i]) { opens_something = true }
+  }
+
+  if not opens_something { return :already_open }
+  if not @reachable().has_any(Set.of(stretch)) { return :out_of_reach }
+  none
+}
+
+// Opens a line of tunnels, and clears any collapse along it.
+pub fn Field.dig(edit self, line: [Crossing]) {
+  require every i in 1..line.size { line[i - 1].distance(line[i]) == 1 }
+  claim every i in 1..line.size { @is_open(line[i - 1], line[i]) }
+  claim every tunnel in @tunnels {
+    (old @tunnels).has(tunnel) or any i in 1..line.size { tunnel == (line[i - 1], line[i]) }
+  }
+
+  for i in 1..line.size { @tunnels.add((line[i - 1], line[i])) }
+  @collapses.retain(collapse => not line.has(collapse.crossing))
+}
+
+// Takes one load from a patch. A patch that's been picked bare is gone.
+pub fn Field.harvest(edit self, crossing: Crossing) {
+  require @patches.has(crossing)
+
+  match Loads.of(@patches[crossing].loads_left - 1) {
+    some(left) => @patches[crossing].loads_left = left
+    none => @patches.retain((other, _) => other != crossing)
+  }
+}
+
+// Collapses the crossings that the owl struck, and brings older collapses a night nearer to
+// opening.
+pub fn Field.end_night(edit self, pounces: [Crossing]) {
+  claim every crossing in pounces { @is_collapsed(crossing) }
+  claim every collapse in @collapses {
+    pounces.has(collapse.crossing) or (old self).is_collapsed(collapse.crossing)
+  }
+
+  older = @collapses
+    .filter(collapse => collapse.nights_left > 1)
+    .map(collapse => Collapse { ..collapse, nights_left: collapse.nights_left - 1 })
+  @collapses = older + pounces.map(crossing => Collapse { crossing, nights_left: collapse_nights })
+}
