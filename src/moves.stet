@@ -1,0 +1,94 @@
+// The two secret moves, routes and pounces: which are allowed, and what happens when they meet.
+import ./field { Field, Food }
+import ./grid { Crossing, nest }
+
+pub const max_foragers = 3
+pub const max_pounces = 2
+
+// Every crossing on a forager's way, from the nest to a patch. It comes home the same way.
+pub type Route = List<Crossing> where it.size >= 1
+
+// What became of one forager.
+pub data Trip { route: Route, food: Food, caught_at: Crossing? }
+
+pub type BadRoutes =
+  | too_many
+  | not_from_nest
+  | closed(from: Crossing, to: Crossing)
+  | no_food(Crossing)
+  | patch_taken(Crossing)
+
+pub type BadPounces = too_many | sheltered(Crossing) | no_tunnel(Crossing) | repeated(Crossing)
+
+pub fn destination(route: Route) -> Crossing { route[route.size - 1] }
+
+pub fn Trip.delivery(self) -> Int {
+  if @caught_at is none { @food.load } else { 0 }
+}
+
+// This reads the field's data, so that it doesn't depend on `Field.is_open` being right.
+pub spec fn is_walkable(field: Field, route: Route) -> Bool {
+  route[0] == nest and field.patches.has(route[route.size - 1]) and every i in 1..route.size {
+    (field.tunnels.has((route[i - 1], route[i])) or field.tunnels.has((route[i], route[i - 1])))
+      and every collapse in field.collapses {
+        collapse.crossing != route[i - 1] and collapse.crossing != route[i]
+      }
+  }
+}
+
+pub spec fn are_legal_routes(field: Field, routes: [Route]) -> Bool {
+  routes.size <= max_foragers and every i in 0..routes.size {
+    is_walkable(field, routes[i]) and every j in 0..i { routes[j].last() != routes[i].last() }
+  }
+}
+
+fn route_fault(field: Field, route: Route) -> BadRoutes? {
+  claim (result is none) == is_walkable(field, route)
+
+  if route[0] != nest { return :not_from_nest }
+  for i in 1..route.size {
+    if not field.is_open(route[i - 1], route[i]) { return :closed(route[i - 1], route[i]) }
+  }
+
+  if field.patches.has(destination(route)) { none } else { :no_food(destination(route)) }
+}
+
+pub fn routes_fault(field: Field, routes: [Route]) -> BadRoutes? {
+  claim (result is none) == are_legal_routes(field, routes)
+
+  if routes.size > max_foragers { return :too_many }
+  for i, route in routes {
+    if route_fault(field, route) is some(fault) { return fault }
+    patch = destination(route)
+    if routes[..i].any(other => destination(other) == patch) { return :patch_taken(patch) }
+  }
+
+  none
+}
+
+pub fn pounces_fault(field: Field, pounces: [Crossing]) -> BadPounces? {
+  claim if result is none {
+    pounces.size <= max_pounces and every crossing in pounces { not field.is_sheltered(crossing) }
+  }
+
+  if pounces.size > max_pounces { return :too_many }
+  for i, crossing in pounces {
+    if field.is_sheltered(crossing) { return :sheltered(crossing) }
+    if not field.is_dug(crossing) or field.is_collapsed(crossing) { return :no_tunnel(crossing) }
+    if pounces[..i].has(crossing) { return :repeated(crossing) }
+  }
+
+  none
+}
+
+pub fn walk(field: Field, route: Route, pounces: [Crossing]) -> Trip {
+  require field.patches.has(destination(route))
+  claim result.route == route
+  claim match result.caught_at {
+    some(crossing) => route.has(crossing) and pounces.has(crossing)
+    none => every crossing in route { not pounces.has(crossing) }
+  }
+
+  caught_at = route.first_where(crossing => pounces.has(crossing))
+  Trip { route, food: field.patches[destination(route)].food, caught_at }
+}
