@@ -1,0 +1,120 @@
+// The referee. Every move goes through here, whether a player or the computer chose it.
+import ./field { Field }
+import ./grid { Crossing }
+import ./moves { Route, Trip }
+
+pub const winter_nights = 12
+pub const first_meal_night = 3  // The pups are born that night.
+pub const meals_per_night = 6
+pub const winter_food = meals_per_night * (winter_nights - first_meal_night + 1)
+pub const catches_to_win = 9
+
+pub type Side = lemmings | owl
+
+pub table Ending | winner: Side {
+  store_filled   | :lemmings
+  hunted_out     | :owl
+  pups_hungry    | :owl
+}
+
+pub data Night { trips: List<Trip>, pounces: List<Crossing>, meals: Int }
+
+pub fn Night.deliveries(self) -> Int { @trips.sum(trip => trip.delivery()) }
+
+pub fn Night.catches(self) -> Int { @trips.count(trip => trip.caught_at is not none) }
+
+pub type Game {
+  pub readonly field: Field,
+  pub readonly nights: List<Night> = [],
+  pub readonly store: Int = 0,
+  pub readonly has_dug: Bool = false,
+}
+  claim @store
+    == @nights.sum(night => night.trips.sum(trip => trip.delivery()))
+      - @nights.sum(night => night.meals)
+  claim @store >= 0
+
+pub fn Game.new(take field: Field) -> Game { Game { field } }
+
+// Nights are numbered from 1.
+pub fn Game.tonight(self) -> Int { @nights.size + 1 }
+
+pub fn Game.deliveries(self) -> Int { @nights.sum(night => night.deliveries()) }
+
+pub fn Game.meals(self) -> Int { @nights.sum(night => night.meals) }
+
+pub fn Game.catches(self) -> Int { @nights.sum(night => night.catches()) }
+
+// All that the pups need from the start of winter through this night.
+fn meals_through(night: Int) -> Int { meals_per_night * max(night - first_meal_night + 1, 0) }
+
+pub fn Game.meals_due(self) -> Int {
+  if @tonight() < first_meal_night { 0 } else { meals_per_night }
+}
+
+// Returns none while the game goes on.
+pub fn Game.ending(self) -> Ending? {
+  claim if @nights.size >= winter_nights { result is not none }
+  claim if result == :store_filled { @store >= winter_food - @nights.sum(night => night.meals) }
+
+  if @deliveries() >= winter_food { return :store_filled }
+  if @catches() >= catches_to_win { return :hunted_out }
+  if @meals() < meals_through(@nights.size) { return :pups_hungry }
+  none
+}
+
+pub fn Game.dig(edit self, stretch: [Crossing]) {
+  require not @has_dug
+  claim if fails { identical(self, old self) }
+  claim if succeeds { @has_dug and (old @field).stretch_fault(stretch) is none }
+
+  if @field.stretch_fault(stretch) is some(fault) { fail fault }
+  @field.dig(stretch)
+  @has_dug = true
+}
+
+pub fn Game.play_night(edit self, routes: [Route], pounces: [Crossing]) {
+  claim if fails { identical(self, old self) }
+  claim succeeds
+    == (moves.are_legal_routes(old @field, routes)
+      and moves.pounces_fault(old @field, pounces) is none)
+  claim identical(@field.tunnels, old @field.tunnels)
+  claim if succeeds {
+    every crossing in pounces {
+      @field.is_collapsed(crossing) and not (old @field).is_sheltered(crossing)
+    }
+  }
+
+  claim if succeeds {
+    @nights.last() is some(night)
+      and @nights == old @nights + [night]
+      and records_moves(night, routes, pounces)
+      and night.meals == min((old self).meals_due(), old @store + night.deliveries())
+  }
+
+  if moves.routes_fault(@field, routes) is some(fault) { fail fault }
+  if moves.pounces_fault(@field, pounces) is some(fault) { fail fault }
+
+  trips = routes.map(route => moves.walk(@field, route, pounces))
+  for trip in trips {
+    if trip.caught_at is none { @field.harvest(moves.destination(trip.route)) }
+  }
+
+  @field.end_night(pounces)
+
+  food = @store + trips.sum(trip => trip.delivery())
+  meals = min(@meals_due(), food)
+  @store = food - meals
+  @nights.push(Night { trips, pounces, meals })
+  @has_dug = false
+}
+
+// Each forager took the route that it was given, and was caught just where that met a pounce.
+pub spec fn records_moves(night: Night, routes: [Route], pounces: [Crossing]) -> Bool {
+  night.pounces == pounces and night.trips.size == routes.size and every i, trip in night.trips {
+    trip.route == routes[i] and match trip.caught_at {
+      some(crossing) => routes[i].has(crossing) and pounces.has(crossing)
+      none => every crossing in routes[i] { not pounces.has(crossing) }
+    }
+  }
+}

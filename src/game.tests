@@ -1,0 +1,59 @@
+import ./field { BadStretch, Food }
+import ./helpers { at, line, places, small_field }
+import ./moves { BadPounces, BadRoutes }
+
+fn three_routes() -> List<Route> { [line("e3 e1"), line("e3 a3"), line("e3 f5 i5")] }
+
+// A game whose only night had this many foragers come home with berries, and this many caught.
+fn game_after(home: Size, caught: Size) -> Game {
+  safe = Trip { route: line("e3 f5 i5"), food: :berries, caught_at: none }
+  trips = List.filled(home, safe) + List.filled(caught, Trip { ..safe, caught_at: at("f5") })
+  night = Night { trips, pounces: places("f5"), meals: 0 }
+  Game { field: small_field(), store: night.deliveries(), nights: [night] }
+}
+
+test "a night stores what got home, and leaves a caught forager's load in its patch" {
+  var game = Game.new(small_field())
+  game.play_night(three_routes(), places("c3"))
+  expect game.store == Food.moss.load + Food.berries.load
+  expect game.catches() == 1
+  expect game.field.is_collapsed(at("c3"))
+  expect game.field.patches[at("a3")].loads_left == field.loads_per_patch
+  expect game.field.patches[at("e1")].loads_left == field.loads_per_patch - 1
+}
+
+test "one pounce catches every forager that shares the crossing" {
+  var game = Game.new(small_field())
+  game.dig(line("c3 c1 e1"))
+  game.play_night([line("e3 a3"), line("e3 c1 e1")], places("c3"))
+  expect (game.catches(), game.store) == (2, 0)
+}
+
+test "illegal moves are refused" {
+  var game = Game.new(small_field())
+  expect game.dig(line("a1 b1")) fails BadStretch.out_of_reach
+  expect game.play_night([line("d3 a3")], []) fails BadRoutes.not_from_nest
+  expect game.play_night([], places("b3 c3 e2")) fails BadPounces.too_many
+  expect game.tonight() == 1 and not game.has_dug
+}
+
+test "the pups eat from the third night, and the owl wins when they go short" {
+  var game = Game.new(small_field())
+  for _ in 0..2 { game.play_night([line("e3 e1")], []) }
+  expect game.store == 6
+
+  game.play_night([], [])
+  expect game.store == 0 and game.ending() is none
+
+  game.play_night([line("e3 e1")], [])
+  expect (game.deliveries(), game.meals(), game.store) == (9, 9, 0)
+  expect game.ending() == :pups_hungry
+}
+
+test "the first side to its goal wins, and a tie goes to the lemmings" {
+  loads = winter_food.ceil_div(Food.berries.load)
+  expect game_after(loads - 1, catches_to_win - 1).ending() is none
+  expect game_after(loads, 0).ending() == :store_filled
+  expect game_after(loads - 1, catches_to_win).ending() == :hunted_out
+  expect game_after(loads, catches_to_win).ending() == :store_filled
+}
