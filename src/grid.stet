@@ -36,6 +36,9 @@ pub fn crossings() -> List<Crossing> {
   all
 }
 
+// The crossing's position in `crossings()`.
+pub fn Crossing.index(self) -> Size { @row * width + @column }
+
 // How many steps apart two crossings are. There are no diagonal steps.
 pub fn Crossing.distance(self, other: Crossing) -> Int {
   (@column - other.column).abs() + (@row - other.row).abs()
@@ -69,3 +72,18 @@ pub fn line_through(corners: [Crossing]) -> List<Crossing> {
 
   line
 }
+
+// A set of crossings in one word, since the computer compares millions of them each night.
+pub type Footprint { bits: u64 = 0 }
+
+pub fn Footprint.of(members: [Crossing]) -> Footprint {
+  var footprint = Footprint {}
+  for crossing in members { footprint.add(crossing) }
+  footprint
+}
+
+pub fn Footprint.add(edit self, crossing: Crossing) { @bits |= u64(1) << crossing.index() }
+
+pub fn Footprint.meets(self, other: Footprint) -> Bool { (@bits & other.bits) != 0 }
+
+pub fn Footprint.is_within(self, other: Footprint) -> Bool { (@bits & ~other.bits) == 0 }

@@ -20,3 +20,8 @@ test "a line visits its corners, one step at a time" (corners: List<Crossing>) {
   expect corners.all(corner => drawn.has(corner))
   for i in 1..drawn.size { expect drawn[i].distance(drawn[i - 1]) == 1 }
 }
+
+test "footprints compare as sets do" (these: List<Crossing>, those: List<Crossing>) {
+  expect Footprint.of(these).meets(Footprint.of(those)) == these.any(one => those.has(one))
+  expect Footprint.of(these).is_within(Footprint.of(those)) == these.all(one => those.has(one))
+}

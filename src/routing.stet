@@ -1,0 +1,64 @@
+// Finds routes through the open tunnels.
+import graph { Graph }
+import ./field { Field }
+import ./grid { Crossing, Footprint, nest }
+import ./moves { Route }
+
+pub data NoWay { from: Crossing, to: Crossing }
+
+// A route, and the crossings on it that the owl can strike.
+pub data Trail { route: Route, exposed: Footprint }
+
+// Leads from the nest through each stop in turn, by the shortest way that doesn't double back.
+pub fn route_through(field: Field, stops: [Crossing]) -> Route {
+  var route: Route = [nest]
+  for i, to in stops {
+    from = moves.destination(route)
+    if from == to { continue }
+    leg = shortest_way(field, from, to, avoiding: route + stops[i + 1..])
+      else fail NoWay { from, to }
+    route.extend(leg[1..])
+  }
+
+  route
+}
+
+fn shortest_way(
+  field: Field,
+  from: Crossing,
+  to: Crossing,
+  avoiding: [Crossing],
+) -> List<Crossing>? {
+  crossings = grid.crossings()
+  ways = Graph.of_lists(crossings.map(crossing => {
+    field.exits(crossing).filter(next => not avoiding.has(next)).map(next => Int(next.index()))
+  }))
+
+  way = try ways.shortest_path(from.index(), index => index == to.index())
+  way.map(index => crossings[index])
+}
+
+// Lists the routes to food that are worth considering, shortest first. One is left out only if
+// another reaches the same patch and is exposed nowhere else, so a best reply is always among them.
+pub fn sensible_trails(field: Field) -> List<Trail> {
+  exits = grid.crossings().map(crossing => field.exits(crossing))
+  var trails: List<Trail> = [Trail { route: [nest], exposed: Footprint.of([]) }]
+  var arrivals = List.filled(exits.size, List<Footprint>())
+  arrivals[nest.index()].push(Footprint.of([]))
+
+  var extended = 0
+  while extended < trails.size {
+    trail = trails[extended]
+    extended += 1
+    for next in exits[moves.destination(trail.route).index()] {
+      var exposed = trail.exposed
+      if not field.is_sheltered(next) { exposed.add(next) }
+      if arrivals[next.index()].any(earlier => earlier.is_within(exposed)) { continue }
+      arrivals[next.index()].push(exposed)
+      trails.push(Trail { route: trail.route + [next], exposed })
+    }
+  }
+
+  trails.retain(trail => field.patches.has(moves.destination(trail.route)))
+  trails
+}

@@ -1,0 +1,49 @@
+import ./helpers { at, line, places, small_field }
+
+test "a route takes the short way, unless a stop sends it round" {
+  var field = small_field()
+  field.dig(line("c3 c1 e1"))
+  expect route_through(field, places("e1")) == line("e3 e1")
+  expect route_through(field, places("e3 e2 e1")) == line("e3 e1")
+  expect route_through(field, places(each("d3 e1", "d1 e1"))) == line("e3 c1 e1")
+
+  field.end_night(places("e2 b3"))
+  expect route_through(field, places("e1")) == line("e3 c1 e1")
+  expect route_through(field, places("c3 a3")) fails NoWay { .. }
+}
+
+test "a detour that only adds risk isn't sensible" {
+  var field = small_field()
+  field.dig(line("g5 g4 h4 h5"))
+  expect sensible_trails(field).map(trail => trail.route)
+    == [line("e3 e1"), line("e3 a3"), line("e3 f5 i5")]
+}
+
+// Every walk that continues `start` without visiting a crossing twice.
+fn all_walks(field: Field, start: Route) -> List<Route> {
+  var walks: List<Route> = [start]
+  for next in field.exits(moves.destination(start)) {
+    if not start.has(next) { walks += all_walks(field, start + [next]) }
+  }
+
+  walks
+}
+
+test "every way to food has a sensible trail that's as safe" (
+  corners: [Crossing; 6],
+  pounce: Crossing,
+) {
+  var field = small_field()
+  field.dig(grid.line_through(corners))
+  if not field.is_sheltered(pounce) { field.end_night([pounce]) }
+
+  trails = sensible_trails(field)
+  for trail in trails { expect moves.routes_fault(field, [trail.route]) is none }
+  for walk in all_walks(field, [nest]) {
+    if not field.patches.has(moves.destination(walk)) { continue }
+    expect trails.any(trail => {
+      moves.destination(trail.route) == moves.destination(walk)
+        and trail.route.all(crossing => field.is_sheltered(crossing) or walk.has(crossing))
+    })
+  }
+}
