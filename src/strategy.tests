@@ -1,0 +1,91 @@
+import ./field { Patch }
+import ./helpers { at, line, places, small_field }
+
+const stakes = Stakes { food_needed: 99, life_cost: 1 }
+
+fn planner_for(field: Field, night_stakes: Stakes = stakes) -> Planner {
+  var rng = random.new(1)
+  Planner.new(field, night_stakes, edit rng)
+}
+
+fn plans_for(field: Field, night_stakes: Stakes = stakes) -> Plans {
+  var planner = planner_for(field, night_stakes)
+  planner.plan(1000)
+}
+
+// Four separate tunnels lead to moss, so the owl can watch only half of them.
+fn four_spokes() -> Field {
+  sites = places("e1 e5 b3 h3")
+  var field = Field.new(Map.of(sites, site => (site, Patch { food: :moss })))
+  for site in sites { field.dig(grid.line_through([grid.nest, site])) }
+  field
+}
+
+// Scores a night by the game's own rules, and not by the planner's running totals.
+fn score_of(field: Field, routes: [Route], pounces: [Crossing]) -> Int {
+  routes.sum(route => {
+    trip = moves.walk(field, route, pounces)
+    if trip.caught_at is none { trip.food.load } else { -stakes.life_cost }
+  })
+}
+
+test "equal tunnels are watched and walked equally often" {
+  plans = plans_for(four_spokes())
+  for spoke in places("e2 e4 c3 g3") {
+    expect 480 <= plans.pounces.count(pounces => pounces.has(spoke)) <= 520
+    expect 730 <= plans.routes.count(routes => routes.any(route => route.has(spoke))) <= 770
+  }
+
+  // Each of three foragers gets home half of the time.
+  expect (plans.score - 1.5 * F64(Food.moss.load - stakes.life_cost)).abs() < 0.1
+}
+
+test "an owl that knew the lemmings' plan would gain under half a food" (corners: [Crossing; 4]) {
+  var field = small_field()
+  field.dig(grid.line_through(corners))
+  plans = plans_for(field)
+  var times_planned = Map<List<Route>, Int>()
+  for routes in plans.routes { times_planned.increment(routes) }
+
+  open = grid.crossings().filter(crossing => moves.pounces_fault(field, [crossing]) is none)
+  for i, first in open {
+    for second in open[..i] {
+      total =
+        times_planned.map((routes, times) => times * score_of(field, routes, [first, second])).sum()
+      expect F64(total) / 1000.0 > plans.score - 0.5
+    }
+  }
+}
+
+test "nobody goes out when every route shares a crossing" {
+  var field = small_field()
+  field.end_night(places("e2 f4"))
+  field.dig(line("c3 c1 e1"))
+  plans = plans_for(field)
+  expect plans.routes.count(routes => routes.is_empty()) > 990
+  expect plans.score == 0.0
+}
+
+test "foragers stay home when the food isn't worth the risk" {
+  plans = plans_for(four_spokes(), Stakes { food_needed: 99, life_cost: 20 })
+  expect plans.routes.count(routes => routes.is_empty()) > 950
+}
+
+test "once the plans have settled, a habit decides the best reply" {
+  habit: Route = line(each("e3 e1", "e3 e5", "e3 b3", "e3 h3"))
+  spoke = habit[habit.size - 2]
+  var planner = planner_for(four_spokes())
+  _ = planner.plan(1000)
+
+  planner.expect_trip(Trip { route: habit, food: :moss, caught_at: none }, 100)
+  expect planner.best_pounces().has(spoke)
+
+  planner.expect_pounces([spoke], 100)
+  expect planner.best_routes().size == 3 and not planner.best_routes().has(habit)
+}
+
+test "with no way to food, nobody moves" {
+  plans = plans_for(Field.new(Map()))
+  expect plans.routes.all(routes => routes.is_empty())
+  expect plans.pounces.all(pounces => pounces.is_empty())
+}
