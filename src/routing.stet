@@ -15,8 +15,12 @@ pub fn route_through(field: Field, stops: [Crossing]) -> Route {
   for i, to in stops {
     from = moves.destination(route)
     if from == to { continue }
-    leg = shortest_way(field, from, to, avoiding: route + stops[i + 1..])
-      else fail NoWay { from, to }
+    leg = shortest_way(
+      field,
+      from,
+      to,
+      next => not route.has(next) and not stops[i + 1..].has(next),
+    ) else fail NoWay { from, to }
     route.extend(leg[1..])
   }
 
@@ -27,11 +31,11 @@ fn shortest_way(
   field: Field,
   from: Crossing,
   to: Crossing,
-  avoiding: [Crossing],
+  may_enter: fn(Crossing) -> Bool,
 ) -> List<Crossing>? {
   crossings = grid.crossings()
   ways = Graph.of_lists(crossings.map(crossing => {
-    field.exits(crossing).filter(next => not avoiding.has(next)).map(next => Int(next.index()))
+    field.exits(crossing).filter(may_enter).map(next => Int(next.index()))
   }))
 
   way = try ways.shortest_path(from.index(), index => index == to.index())

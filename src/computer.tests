@@ -1,0 +1,47 @@
+import ./helpers { at, line, places, small_field }
+import ./tundra
+
+fn self_play(seed: Int) -> Game {
+  var rng = random.new(seed)
+  var state = Game.new(tundra.new_field(edit rng))
+  while state.ending() is none {
+    if choose_stretch(state, edit rng) is some(stretch) { state.dig(stretch) }
+    state.play_night(choose_routes(state, edit rng).move, choose_pounces(state, edit rng).move)
+  }
+
+  state
+}
+
+test "the referee accepts every move of a whole game" {
+  state = self_play(each(0..10))
+  expect state.store == state.deliveries() - state.meals()
+}
+
+test "the lemmings dig their way back to food" {
+  var state = Game.new(small_field()), rng = random.new(1)
+  state.play_night([], places("c3 g5"))
+  state.dig(choose_stretch(state, edit rng) else panic("there's food to dig for"))
+  expect state.field.reachable().has_any(Set.of(places("a3 i5")))
+}
+
+test "with no food left, there's nothing to dig for and nobody goes out" {
+  var rng = random.new(1)
+  state = Game.new(Field.new(Map()))
+  expect choose_stretch(state, edit rng) is none
+  expect choose_routes(state, edit rng).move.is_empty()
+  expect choose_pounces(state, edit rng).move.is_empty()
+}
+
+test "the same position gets different ambushes" {
+  var rng = random.new(1)
+  state = Game.new(tundra.new_field(edit rng))
+  expect Set.of(List.filled_by(20, _ => choose_pounces(state, edit rng).move)).size >= 3
+}
+
+test "a route that's been used is watched more" {
+  var used = Game.new(small_field()), unused = Game.new(small_field()), rng = random.new(1)
+  used.play_night([line("e3 e1")], [])
+  unused.play_night([line("e3 a3")], [])
+  expect choose_pounces(used, edit rng).plan.count(pounces => pounces.has(at("e2")))
+    > choose_pounces(unused, edit rng).plan.count(pounces => pounces.has(at("e2")))
+}
