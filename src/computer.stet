@@ -70,9 +70,24 @@ fn stretches_to_food(ground: Field) -> List<List<Crossing>> {
   stretches
 }
 
+// Spends a stretch's spare steps at random, on either end. That finds the digs that open a second
+// route, or clear a collapse on the way.
+fn lengthened(take stretch: List<Crossing>, edit rng: Rng) -> List<Crossing> {
+  while stretch.size <= field.max_stretch_steps {
+    if rng.chance(0.5) { stretch.reverse() }
+    onward = stretch[stretch.size - 1].neighbors().filter(next => not stretch.has(next))
+    stretch.push(rng.choice(onward) else break)
+  }
+
+  stretch
+}
+
 // Picks the stretch that makes tonight best for the lemmings, and on a tie, the larger network.
 pub fn choose_stretch(state: Game, edit rng: Rng) -> List<Crossing>? {
-  candidates = rng.sample(stretches_to_food(state.field), stretches_tried)
+  var direct = stretches_to_food(state.field)
+  if direct.is_empty() { return none }
+  rng.shuffle(edit direct)
+  candidates = List.filled_by(stretches_tried, i => lengthened(direct[i % direct.size], edit rng))
   merits = candidates.map(stretch => {
     var dug = copy state.field
     dug.dig(stretch)

@@ -12,9 +12,10 @@ fn self_play(seed: Int) -> Game {
   state
 }
 
-test "the referee accepts every move of a whole game" {
-  state = self_play(each(0..10))
-  expect state.store == state.deliveries() - state.meals()
+test "against itself, it makes only legal moves, and each side wins its share" {
+  set_time_limit(120s)
+  endings = List.filled_by(60, seed => self_play(seed).ending())
+  expect 15 <= endings.count(ending => ending == :store_filled) <= 45
 }
 
 test "the lemmings dig their way back to food" {

@@ -2,15 +2,15 @@
 import graph
 import ./grid { Crossing, nest }
 
-pub const max_stretch_steps = 5
+pub const max_stretch_steps = 6
 pub const collapse_nights = 2
 pub const loads_per_patch = 3
 
 // `load` is the food that one forager brings home.
 pub table Food | load: Int {
-  moss         | 3
-  sedge        | 4
-  berries      | 6
+  moss         | 4
+  sedge        | 5
+  berries      | 7
 }
 
 pub type Loads = Int where 1 <= it <= loads_per_patch

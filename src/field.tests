@@ -2,9 +2,9 @@ import ./helpers { at, line, places, small_field }
 
 test "a stretch has to be short, unbroken, within reach and new" {
   field = small_field()
-  expect field.stretch_fault(line("e1 a2")) is none
+  expect field.stretch_fault(line("e1 a3")) is none
   expect field.stretch_fault(line("b1 b5")) is none  // It meets the network in its middle.
-  expect field.stretch_fault(line("e1 a3")) == :too_long(6)
+  expect field.stretch_fault(line("e1 a4")) == :too_long(7)
   expect field.stretch_fault(places("e3 e5")) == :broken
   expect field.stretch_fault(line("a1 c1")) == :out_of_reach
   expect field.stretch_fault(line(each("a3 e3", "e3", ""))) == :already_open

@@ -5,9 +5,9 @@ import ./moves { Route, Trip }
 
 pub const winter_nights = 12
 pub const first_meal_night = 3  // The pups are born that night.
-pub const meals_per_night = 6
+pub const meals_per_night = 7
 pub const winter_food = meals_per_night * (winter_nights - first_meal_night + 1)
-pub const catches_to_win = 9
+pub const catches_to_win = 12
 
 pub type Side = lemmings | owl
 

@@ -40,13 +40,13 @@ test "illegal moves are refused" {
 test "the pups eat from the third night, and the owl wins when they go short" {
   var game = Game.new(small_field())
   for _ in 0..2 { game.play_night([line("e3 e1")], []) }
-  expect game.store == 6
+  expect game.store == 8
 
   game.play_night([], [])
-  expect game.store == 0 and game.ending() is none
+  expect game.store == 1 and game.ending() is none
 
   game.play_night([line("e3 e1")], [])
-  expect (game.deliveries(), game.meals(), game.store) == (9, 9, 0)
+  expect (game.deliveries(), game.meals(), game.store) == (12, 12, 0)
   expect game.ending() == :pups_hungry
 }
 

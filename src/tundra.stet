@@ -13,9 +13,10 @@ table grows_at(food: Food, steps_from_drift: Int) -> Bool {
   _        | _     => false
 }
 
-fn steps_from_drift(crossing: Crossing) -> Int {
-  drift = grid.crossings().filter(other => other.is_under_drift())
-  drift.map(other => other.distance(crossing)).min() else panic("the nest is under the drift")
+// The nearest crossing that's under the drift.
+fn door_for(site: Crossing) -> Crossing {
+  drift = grid.crossings().filter(crossing => crossing.is_under_drift())
+  drift.min_by(crossing => crossing.distance(site)) else panic("the nest is under the drift")
 }
 
 // Patches never touch each other or the drift, so every route has a crossing that the owl can
@@ -26,7 +27,7 @@ fn scatter_patches(edit rng: Rng) -> Map<Crossing, Patch> {
   for food in reverse Food.all {
     for _ in 0..patches_per_food {
       site = sites.first_where(free => {
-        grows_at(food, steps_from_drift(free))
+        grows_at(food, door_for(free).distance(free))
           and patches.all((taken, _) => taken.distance(free) > 1)
       }) else panic("there's room for every patch")
 
@@ -42,7 +43,10 @@ pub fn new_field(edit rng: Rng) -> Field {
   patches = scatter_patches(edit rng)
   var field = Field.new(patches)
   for site, patch in patches {
-    if patch.food is :moss { field.dig(grid.line_through([nest, site])) }
+    door = door_for(site)
+    if patch.food is :moss {
+      field.dig(grid.line_through([nest, door, Crossing { ..door, row: site.row }, site]))
+    }
   }
 
   field
