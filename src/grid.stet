@@ -2,7 +2,7 @@
 
 pub const width = 9
 pub const height = 5
-const column_letters = "abcdefghi"
+pub const column_letters = "abcdefghi"
 
 pub type Column = Int where 0 <= it < width
 pub type Row = Int where 0 <= it < height
