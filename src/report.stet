@@ -1,0 +1,101 @@
+// Puts the state of the game, and each night's results, into words.
+import ./chart
+import ./game { Ending, Game, Night, Side }
+import ./grid { Crossing }
+import ./habits
+import ./moves { Trip }
+
+const habits_listed = 3
+const odds_listed = 6
+
+pub fn names(crossings: [Crossing], separator: Str) -> Text {
+  crossings.map(crossing => "{crossing}").join(separator)
+}
+
+pub fn dusk(state: Game) -> Text {
+  pups = if state.meals_due() == 0 {
+    "The pups are born on night {game.first_meal_night}."
+  } else if state.store < state.meals_due() {
+    "The pups will go hungry unless {state.meals_due() - state.store} food gets home tonight!"
+  } else {
+    "The store holds {state.store}, and the pups eat {state.meals_due()} tonight."
+  }
+
+  "\n══ Night {state.tonight()} of {game.winter_nights} ══ {pups}"
+}
+
+// The field, and beside it, on how many nights the player has used each crossing.
+pub fn maps(state: Game, player: Side) -> Text {
+  found = habits.of(state, player)
+  var left = chart.draw(state.field, _ => none), right = List<Text>()
+  left.insert(0, "   Under the snow")
+  if not found.is_empty() {
+    right = chart.draw(state.field, crossing => {
+      found.first_where(habit => habit.crossing == crossing).map(habit => "[{habit.nights}]")
+    })
+
+    right.insert(0, "   Your crossings, by [nights used]")
+  }
+
+  var lines = chart.side_by_side(left, right)
+  repeated = found
+    .filter(habit => habit.nights > 1)
+    .map(habit => "{habit.crossing} ({habit.nights} of {state.nights.size} nights)")
+  if not repeated.is_empty() {
+    lines.push("\nMost predictable: {repeated.first_items(habits_listed).join(", ")}")
+  }
+
+  "\n{lines.join("\n")}\n"
+}
+
+fn trip_line(trip: Trip) -> Text {
+  fate = match trip.caught_at {
+    some(crossing) => "CAUGHT at {crossing}"
+    none => "Home with {trip.food.load} {trip.food.name}"
+  }
+
+  "  {fate.pad_end(21)}{names(trip.route, "-")}"
+}
+
+fn pounce_line(night: Night) -> Text {
+  if night.pounces.is_empty() { return "The owl only listened." }
+  "The owl pounced on {names(night.pounces, " and ")}, and the snow fell in."
+}
+
+// The results of the night that was just played.
+pub fn dawn(state: Game) -> Text {
+  night = state.nights.last() else panic("dawn follows a night")
+  var lines: List<Text> = ["\n── Dawn ──", pounce_line(night)]
+  lines += night.trips.map(trip_line)
+  if night.trips.is_empty() { lines.push("  No forager left the nest.") }
+  lines.push("Store: {state.deliveries()} delivered - {state.meals()} eaten = {state.store}.")
+  lines.push(
+    "Score: lemmings {state.deliveries()} of {game.winter_food} food, "
+      + "owl {state.catches()} of {game.catches_to_win} catches."
+  )
+  lines.join("\n")
+}
+
+// Says which crossings came up most in a plan, given the crossings of each of its moves.
+pub fn odds(title: Str, plan: [List<Crossing>]) -> Text {
+  require not plan.is_empty()
+
+  likeliest = grid.crossings()
+    .map(crossing => (crossing, 100 * plan.count(move => move.has(crossing)) / plan.size))
+    .filter(((_, percent)) => percent > 0)
+    .sorted_by(((_, percent)) => -percent)
+    .map(((crossing, percent)) => "{crossing} {percent}%")
+  if likeliest.is_empty() { return "{title}: none." }
+  ending = if likeliest.size > odds_listed { ", …" } else { "." }
+  "{title}: {likeliest.first_items(odds_listed).join(", ")}{ending}"
+}
+
+table story_of(ending: Ending) -> Str {
+  :store_filled => "The store will last until the thaw, and the owl flies south."
+  :hunted_out   => "Too few foragers are left, and the tunnels fall silent."
+  :pups_hungry  => "The store is empty. Hunger drives the colony up onto the open snow."
+}
+
+pub fn verdict(ending: Ending, player: Side) -> Text {
+  "{story_of(ending)}\n{if ending.winner == player { "You win!" } else { "You lose." }}"
+}
