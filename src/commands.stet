@@ -1,0 +1,46 @@
+// Reads the lines that a player types.
+import ./grid { Crossing }
+
+pub type Command =
+  | dig(corners: List<Crossing>)
+  | send(stops_by_forager: List<List<Crossing>>)
+  | go
+  | pounce(List<Crossing>)
+  | pass
+  | map
+  | help
+  | quit
+
+pub type BadCommand = unknown | no_crossings | not_a_crossing
+
+pub BadCommand is Shown {
+  fn text(self) -> Text {
+    match self {
+      :unknown => "That isn't a command. Type help for the list."
+      :no_crossings => "Name at least one crossing, or type pass."
+      :not_a_crossing => "A crossing is a letter and a number, from a1 to i5."
+    }
+  }
+}
+
+// Hyphens count as spaces, so that a route can be typed just as it's printed.
+fn parse_crossings(text: Str) -> List<Crossing> {
+  spaced = text.replace("-", " ").replace(",", " ")
+  if spaced.is_blank() { fail BadCommand.no_crossings }
+  spaced.words().map(name => Crossing.named(name) else fail BadCommand.not_a_crossing)
+}
+
+pub fn parse(line: Str) -> Command {
+  tidy = line.lower_ascii().words().list().join(" ")
+  match tidy.cut(' ') {
+    ("dig", rest) => :dig(parse_crossings(rest else ""))
+    ("send", rest) => :send((rest else "").split(',').map(parse_crossings))
+    ("pounce", rest) => :pounce(parse_crossings(rest else ""))
+    ("go", none) => :go
+    ("pass", none) => :pass
+    ("map", none) => :map
+    ("help" | "?", none) => :help
+    ("quit", none) => :quit
+    else => fail BadCommand.unknown
+  }
+}

@@ -1,0 +1,20 @@
+import ./helpers { places }
+
+expect parse("dig d3 b1") == :dig(places("d3 b1"))
+expect parse("  POUNCE\tC3, e2 ") == :pounce(places("c3 e2"))
+
+expect parse("send e3-e2-e1, c3 a3,i5")
+  == :send([places("e3 e2 e1"), places("c3 a3"), places("i5")])
+
+expect ["go", "pass", "map", "help", "?", "quit"].map(word => parse(word))
+  == [:go, :pass, :map, :help, :help, :quit]
+
+test "a slip is refused, and never read as some other move" {
+  expect parse(each("", "fly", "c3", "pass c3", "go e1")) fails :unknown
+  expect parse(each("dig", "send", "send a1,,b2", "pounce -")) fails :no_crossings
+  expect parse(each("dig d3 z9", "send a0", "pounce c33", "dig ❄")) fails :not_a_crossing
+}
+
+test "no line makes it panic" (verb: Bool, text: Text) {
+  _ = parse(if verb { "send {text}" } else { text }) catch _ { :pass }
+}
