@@ -20,6 +20,18 @@ pub type BadRoutes =
 
 pub type BadPounces = too_many | sheltered(Crossing) | no_tunnel(Crossing) | repeated(Crossing)
 
+pub BadPounces is Shown {
+  fn text(self) -> Text {
+    match self {
+      :too_many => "You can pounce only {max_pounces} times a night."
+      :sheltered(crossing) =>
+        "You can't reach {crossing}: the drift or a patch of food shelters it."
+      :no_tunnel(crossing) => "There's no open tunnel under {crossing}."
+      :repeated(crossing) => "You named {crossing} twice."
+    }
+  }
+}
+
 pub fn destination(route: Route) -> Crossing { route[route.size - 1] }
 
 pub fn Trip.delivery(self) -> Int {
