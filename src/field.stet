@@ -27,6 +27,17 @@ pub type Field {
 
 pub type BadStretch = too_long(steps: Int) | broken | out_of_reach | already_open
 
+pub BadStretch is Shown {
+  fn text(self) -> Text {
+    match self {
+      :too_long(steps) => "That's {steps} steps, and you can dig only {max_stretch_steps} a night."
+      :broken => "A stretch has to be one unbroken line."
+      :out_of_reach => "A stretch has to touch a crossing that you can walk to from the nest."
+      :already_open => "That opens nothing new. Say where the stretch starts and where it ends."
+    }
+  }
+}
+
 pub fn Field.new(take patches: Map<Crossing, Patch>) -> Field {
   Field { tunnels: Set(), collapses: [], patches }
 }

@@ -5,7 +5,7 @@ import ./moves
 
 fn rules() -> Text {
   """
-    The lemmings win by bringing home {game.winter_food} food, which feeds their pups until the thaw.
+    The lemmings win by bringing home {game.winter_food} food, to feed their pups until the thaw.
     The owl wins by catching {game.catches_to_win} foragers first, or if the pups ever go short.
     The pups eat {game.meals_per_night} food a night, from night {game.first_meal_night}.
 
@@ -19,6 +19,8 @@ fn rules() -> Text {
       ·  undug snow     B  berries, {Food.berries.load}              (B2 has two loads left)
 
     The owl can't strike the nest, the drift, or a patch that still has food.
+    At dawn you see the computer's move and the odds that it drew from, and it
+    learns your habits.
     """
 }
 
@@ -28,7 +30,7 @@ const owl_commands = """
   """
 
 const lemming_commands = """
-  You are the lemmings. The more separate ways to food, the more the owl must guess.
+  You are the lemmings. Separate ways to food keep the owl guessing.
     dig d3 d1 b1      dig from d3 up to d1, and then along to b1
     send c2, e4 d5    plan one forager to c2, and one to d5 by way of e4
     go                send them off

@@ -11,7 +11,7 @@ fn transcript(arguments: Str, input: Str) -> Text {
 
 test "an owl that never pounces loses" with scenarios {
   with_game(() => {
-    played = transcript("--seed 1", "pass\n".repeat(12))
+    played = transcript("owl --seed 1", "pass\n".repeat(12))
     expect not played.contains("CAUGHT")
     expect played.ends_with("flies south.\nYou lose.\nTo play this winter again, use --seed 1.\n")
   })
@@ -20,7 +20,7 @@ test "an owl that never pounces loses" with scenarios {
 test "the owl's slips are explained, and cost no turn" with scenarios {
   with_game(() => {
     played =
-      transcript("--seed 1", "hoot\n\ndig a1 a2\npounce e3\npounce a1 a2 a3\nmap\nhelp\nquit\n")
+      transcript("owl --seed 1", "hoot\n\ndig a1 a2\npounce e3\npounce a1 a2 a3\nmap\nhelp\nquit\n")
     for message in ["isn't a command", "only pounce or pass", "can't reach e3", "only 2 times"] {
       expect played.contains(message)
     }
@@ -32,4 +32,73 @@ test "the owl's slips are explained, and cost no turn" with scenarios {
 
 test "the game stops when its input does" with scenarios {
   with_game(() => { expect transcript("", "").contains("You leave the tundra.") })
+}
+
+test "the player is asked for a side, and lemmings that never forage lose" with scenarios {
+  with_game(() => {
+    played = transcript("--seed 1", "fox\n Lemmings\n" + "pass\n".repeat(6))
+    expect played.count("Which side") == 2 and played.count("Dawn") == 3
+    expect played.contains("onto the open snow.\nYou lose.")
+  })
+}
+
+// With seed 1, tunnels lead to moss at d1, e5 and g4, and berries grow at a2.
+test "the lemmings dig, change their minds, and go" with scenarios {
+  with_game(() => {
+    played = transcript("lemmings --seed 1", "dig d3 a2\nsend g4\nsend a2, d1\ngo\n")
+    (_, some(dawn)) = played.cut_text("Dawn") else panic("the night was played")
+    expect played.contains("Food in reach: a2 (7), ")
+    expect dawn.contains("e3-d3-c3-b3-a3-a2") and dawn.contains("e3-d3-d2-d1")
+    expect not dawn.contains("-g4")
+  })
+}
+
+table Slip   | input: Str                    | message: Str {
+  early_send | "send d1"                     | "begins with digging"
+  long_dig   | "dig a1 i5"                   | "That's 12 steps"
+  far_dig    | "dig a1 b1"                   | "has to touch"
+  old_dig    | "dig e3 e5"                   | "opens nothing new"
+  second_dig | "dig d3 a2\ndig f3 i3"        | "time to forage"
+  no_way     | "pass\nsend a2"               | "no open way from e3 to a2."
+  no_comma   | "pass\nsend d1 e5"            | "Commas separate foragers"
+  no_food    | "pass\nsend d2"               | "no food at d2"
+  same_patch | "pass\nsend d1, d1"           | "Only one forager"
+  too_many   | "dig d3 a2\nsend a2,d1,e5,g4" | "only 3 foragers"
+  stale_plan | "pass\nsend d1\nsend a2\ngo"  | "with send first"
+}
+
+test "the lemmings' slips are explained, and cost no turn" with scenarios {
+  with_game(() => {
+    for slip in Slip.all {
+      played = transcript("lemmings --seed 1", slip.input)
+      expect played.contains(slip.message) and not played.contains("Dawn")
+    }
+  })
+}
+
+fn lines_with(played: Str, words: Str) -> List<Text> {
+  found = played.lines().filter(line => line.contains(words)).map(line => "{line}")
+  expect not found.is_empty()
+  found
+}
+
+test "the owl pounces on the same places, whatever routes the player picks" with scenarios {
+  with_game(() => {
+    pounces = ["pass", "send d1\ngo", "send a2\nmap\nsend e5, g4\ngo"].map(routes => {
+      lines_with(transcript("lemmings --seed 1", "dig d3 a2\n{routes}"), "The owl pounced")
+    })
+
+    expect Set.of(pounces).size == 1
+  })
+}
+
+test "the lemmings take the same routes, wherever the player pounces" with scenarios {
+  with_game(() => {
+    routes = ["pass", "pounce d2 e4", "pounce f4"].map(pounces => {
+      lines_with(transcript("owl --seed 1", pounces), "  e3-")
+        .map(line => "{line.cut('-').1 else ""}")
+    })
+
+    expect Set.of(routes).size == 1
+  })
 }

@@ -18,6 +18,18 @@ pub type BadRoutes =
   | no_food(Crossing)
   | patch_taken(Crossing)
 
+pub BadRoutes is Shown {
+  fn text(self) -> Text {
+    match self {
+      :too_many => "You can send only {max_foragers} foragers a night."
+      :not_from_nest => "A route has to start at the nest."
+      :closed(from, to) => "There's no open tunnel from {from} to {to}."
+      :no_food(crossing) => "There's no food at {crossing}."
+      :patch_taken(crossing) => "Only one forager a night can go to {crossing}."
+    }
+  }
+}
+
 pub type BadPounces = too_many | sheltered(Crossing) | no_tunnel(Crossing) | repeated(Crossing)
 
 pub BadPounces is Shown {

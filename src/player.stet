@@ -5,8 +5,9 @@ import ./commands { Command }
 import ./game { Game, Side }
 import ./grid { Crossing }
 import ./help
-import ./moves
+import ./moves { Route }
 import ./report
+import ./routing
 
 // The player typed quit, or their input ended.
 pub data Quit {}
@@ -16,6 +17,15 @@ fn read_line() -> Text {
   loop {
     line = (io.read_stdin_line(system.no_limit) else fail Quit {}).utf8_lossy()
     if not line.is_blank() { return line }
+  }
+}
+
+pub fn ask_side() -> Side {
+  loop {
+    Console.print("> Which side will you play? (lemmings or owl)")
+    answer = read_line().trim().lower_ascii()
+    if answer == "quit" { fail Quit {} }
+    if Side.from_name(answer) is some(side) { return side }
   }
 }
 
@@ -47,6 +57,57 @@ pub fn ask_pounces(state: Game) -> List<Crossing> {
       }
       :pass => return []
       else => Console.print("An owl can only pounce or pass.")
+    }
+  }
+}
+
+pub fn ask_stretch(state: Game) -> List<Crossing>? {
+  loop {
+    match ask("Where will you dig? (dig FROM TO, or pass)", state, :lemmings) {
+      :dig(corners) => {
+        stretch = grid.line_through(corners)
+        fault = state.field.stretch_fault(stretch) else return stretch
+        Console.print("{fault}")
+      }
+      :pass => return none
+      else => Console.print("The night begins with digging, so dig or pass.")
+    }
+  }
+}
+
+fn plan_routes(state: Game, stops_by_forager: [List<Crossing>]) -> List<Route> {
+  routes = stops_by_forager.map(stops => routing.route_through(state.field, stops))
+  if moves.routes_fault(state.field, routes) is some(fault) { fail fault }
+  routes
+}
+
+// The program fills in the way between a player's stops, so it shows the routes before they go.
+pub fn ask_routes(state: Game) -> List<Route> {
+  var planned: List<Route>? = none
+  loop {
+    question = if planned is none {
+      "Where will you forage? (send PATCH, PATCH, PATCH, or pass)"
+    } else {
+      "Ready? (go, or send again to change the routes)"
+    }
+
+    match ask(question, state, :lemmings) {
+      :send(stops_by_forager) => {
+        planned = none  // After a slip, `go` mustn't send routes that the player meant to replace.
+        routes = plan_routes(state, stops_by_forager) catch problem {
+          Console.print("{problem}")
+          continue
+        }
+
+        for route in routes { Console.print("  {report.names(route, "-")}") }
+        planned = routes
+      }
+      :go => {
+        if planned is some(routes) { return routes }
+        Console.print("Plan your routes with send first.")
+      }
+      :pass => return []
+      else => Console.print("It's time to forage, so send or pass.")
     }
   }
 }

@@ -48,6 +48,14 @@ pub fn maps(state: Game, player: Side) -> Text {
   "\n{lines.join("\n")}\n"
 }
 
+pub fn food_in_reach(state: Game) -> Text {
+  reachable = state.field.reachable()
+  patches = state.field.patches
+    .filter((site, _) => reachable.has(site))
+    .map((site, patch) => "{site} ({patch.food.load})")
+  "Food in reach: {if patches.is_empty() { "none" } else { patches.join(", ") }}."
+}
+
 fn trip_line(trip: Trip) -> Text {
   fate = match trip.caught_at {
     some(crossing) => "CAUGHT at {crossing}"

@@ -4,7 +4,14 @@ import ./field { Field }
 import ./grid { Crossing, Footprint, nest }
 import ./moves { Route }
 
-pub data NoWay { from: Crossing, to: Crossing }
+pub data NoWay { from: Crossing, to: Crossing, has_other_stops: Bool }
+
+pub NoWay is Shown {
+  fn text(self) -> Text {
+    caveat = if @has_other_stops { " without doubling back. Commas separate foragers" } else { "" }
+    "There's no open way from {@from} to {@to}{caveat}."
+  }
+}
 
 // A route, and the crossings on it that the owl can strike.
 pub data Trail { route: Route, exposed: Footprint }
@@ -20,7 +27,7 @@ pub fn route_through(field: Field, stops: [Crossing]) -> Route {
       from,
       to,
       next => not route.has(next) and not stops[i + 1..].has(next),
-    ) else fail NoWay { from, to }
+    ) else fail NoWay { from, to, has_other_stops: stops.size > 1 }
     route.extend(leg[1..])
   }
 

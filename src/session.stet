@@ -1,7 +1,7 @@
 // Runs one game between the player and the computer.
 import random { Rng }
 import ./computer
-import ./game { Game }
+import ./game { Game, Side }
 import ./help
 import ./player
 import ./report
@@ -36,16 +36,46 @@ fn night_as_owl(edit state: Game, edit rng: Rng) {
   Console.print(report.odds("The lemmings' odds were", walked))
 }
 
-pub fn play(seed: Int) {
+fn night_as_lemmings(edit state: Game, edit rng: Rng) {
+  // The pounces are drawn once, before the player is asked, and are the ones that get played.
+  claim before player.ask_routes { computer.choose_pounces returned _ }
+  claim computer.choose_pounces.calls.size <= 1
+  claim before Game.play_night(_, _, pounces) {
+    last computer.choose_pounces returned drawn and drawn.move == pounces
+  }
+
+  claim never uses Stdin except [player.ask_stretch, player.ask_routes]
+
+  Console.print(report.maps(state, :lemmings))
+  if player.ask_stretch(state) is some(stretch) {
+    state.dig(stretch) catch _ { panic("the player is asked until the stretch is legal") }
+    Console.print(report.maps(state, :lemmings))
+  }
+
+  choice = computer.choose_pounces(state, edit rng)
+  Console.print("The owl has chosen where to strike.")
+  Console.print(report.food_in_reach(state))
+  routes = player.ask_routes(state)
+  state.play_night(routes, choice.move) catch _ { panic("both moves are legal") }
+
+  Console.print(report.dawn(state))
+  Console.print(report.odds("The owl's odds were", choice.plan))
+}
+
+pub fn play(side: Side, seed: Int) {
   var rng = random.new(seed)
   var state = Game.new(tundra.new_field(edit rng))
-  Console.print(help.text(:owl))
+  Console.print(help.text(side))
   loop {
     Console.print(report.dusk(state))
-    night_as_owl(edit state, edit rng)
+    match side {
+      :lemmings => night_as_lemmings(edit state, edit rng)
+      :owl => night_as_owl(edit state, edit rng)
+    }
+
     if state.ending() is some(ending) {
-      Console.print(report.maps(state, :owl))
-      Console.print(report.verdict(ending, :owl))
+      Console.print(report.maps(state, side))
+      Console.print(report.verdict(ending, side))
       return
     }
   }
