@@ -46,3 +46,15 @@ test "a route that's been used is watched more" {
   expect choose_pounces(used, edit rng).plan.count(pounces => pounces.has(at("e2")))
     > choose_pounces(unused, edit rng).plan.count(pounces => pounces.has(at("e2")))
 }
+
+test "it can plan for a field with every tunnel dug" {
+  var rng = random.new(1)
+  var ground = tundra.new_field(edit rng)
+  for from in grid.crossings() {
+    for to in from.neighbors() { ground.dig([from, to]) }
+  }
+
+  var state = Game.new(ground)
+  expect choose_stretch(state, edit rng) is none
+  state.play_night(choose_routes(state, edit rng).move, choose_pounces(state, edit rng).move)
+}
