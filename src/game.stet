@@ -66,7 +66,11 @@ pub fn Game.ending(self) -> Ending? {
 pub fn Game.dig(edit self, stretch: [Crossing]) {
   require not @has_dug
   claim if fails { identical(self, old self) }
-  claim if succeeds { @has_dug and (old @field).stretch_fault(stretch) is none }
+  claim if succeeds { @has_dug and stretch.size - 1 <= field.max_stretch_steps }
+  claim every tunnel in @field.tunnels {
+    (old @field.tunnels).has(tunnel)
+      or any i in 1..stretch.size { tunnel == (stretch[i - 1], stretch[i]) }
+  }
 
   if @field.stretch_fault(stretch) is some(fault) { fail fault }
   @field.dig(stretch)
@@ -81,14 +85,17 @@ pub fn Game.play_night(edit self, routes: [Route], pounces: [Crossing]) {
   claim identical(@field.tunnels, old @field.tunnels)
   claim if succeeds {
     every crossing in pounces {
-      @field.is_collapsed(crossing) and not (old @field).is_sheltered(crossing)
+      @field.is_collapsed(crossing)
+        and crossing != grid.nest
+        and not crossing.is_under_drift()
+        and not (old @field).patches.has(crossing)
     }
   }
 
   claim if succeeds {
     @nights.last() is some(night)
       and @nights == old @nights + [night]
-      and records_moves(night, routes, pounces)
+      and records_moves(night, old @field, routes, pounces)
       and night.meals == min((old self).meals_due(), old @store + night.deliveries())
   }
 
@@ -109,12 +116,20 @@ pub fn Game.play_night(edit self, routes: [Route], pounces: [Crossing]) {
   @has_dug = false
 }
 
-// Each forager took the route that it was given, and was caught just where that met a pounce.
-pub spec fn records_moves(night: Night, routes: [Route], pounces: [Crossing]) -> Bool {
+// Each forager took the route that it was given, for the food at its end, and was caught just where
+// that route met a pounce.
+pub spec fn records_moves(
+  night: Night,
+  ground: Field,
+  routes: [Route],
+  pounces: [Crossing],
+) -> Bool {
   night.pounces == pounces and night.trips.size == routes.size and every i, trip in night.trips {
-    trip.route == routes[i] and match trip.caught_at {
-      some(crossing) => routes[i].has(crossing) and pounces.has(crossing)
-      none => every crossing in routes[i] { not pounces.has(crossing) }
-    }
+    trip.route == routes[i]
+      and ground.patches.get(routes[i][routes[i].size - 1])?.food == trip.food
+      and match trip.caught_at {
+        some(crossing) => routes[i].has(crossing) and pounces.has(crossing)
+        none => every crossing in routes[i] { not pounces.has(crossing) }
+      }
   }
 }

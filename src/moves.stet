@@ -47,6 +47,8 @@ pub BadPounces is Shown {
 pub fn destination(route: Route) -> Crossing { route[route.size - 1] }
 
 pub fn Trip.delivery(self) -> Int {
+  claim result == if @caught_at is not none { 0 } else { @food.load }
+
   if @caught_at is none { @food.load } else { 0 }
 }
 
@@ -107,7 +109,7 @@ pub fn pounces_fault(field: Field, pounces: [Crossing]) -> BadPounces? {
 
 pub fn walk(field: Field, route: Route, pounces: [Crossing]) -> Trip {
   require field.patches.has(destination(route))
-  claim result.route == route
+  claim result.route == route and result.food == field.patches[route[route.size - 1]].food
   claim match result.caught_at {
     some(crossing) => route.has(crossing) and pounces.has(crossing)
     none => every crossing in route { not pounces.has(crossing) }
