@@ -17,3 +17,19 @@ SPEC.md is a brief. These were decided without its owner.
 5. A pounce collapses its crossing, and never lands on the nest or other shelter.
 6. Tunnels come only from digging: one stretch a night, which the owl gets to see.
 7. Every game has a winner by the thaw.
+
+## Other rules that a player would notice
+- The store starts empty. The pups eat 7 a night from night 3 to night 12, after that night's
+  deliveries. If there's less, they eat it all and the owl wins.
+- If both sides reach their goals on the same night, the lemmings win.
+- A field has three patches each of moss (4 food a load), sedge (5) and berries (7), the richer ones
+  farther out. Only the moss has tunnels at first.
+- A patch holds three loads, and takes one forager a night. A caught forager's load stays there.
+- Routes may pass through a patch. Once it's picked bare, it no longer shelters its crossing.
+- Up to three foragers go out each night, however many have been caught.
+- A stretch has to touch a crossing that can be reached from the nest, and open something. Steps along
+  old tunnels count toward its six. Between corners that don't line up, it runs along the row first.
+- A route takes the shortest way to each stop in turn, and never visits a crossing twice.
+- The owl can strike only where there's a tunnel that hasn't already collapsed.
+- A refused command costs no turn. A refused plan for the foragers also drops the one before it.
+- The end of the input quits the game. The exit code is 0 whoever wins.
