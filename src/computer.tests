@@ -1,4 +1,4 @@
-import ./helpers { at, line, places, small_field }
+import ./helpers { at, late_game, line, no_certain_win, places, small_field }
 import ./tundra
 
 fn self_play(seed: Int) -> Game {
@@ -57,4 +57,52 @@ test "it can plan for a field with every tunnel dug" {
   var state = Game.new(ground)
   expect choose_stretch(state, edit rng) is none
   state.play_night(choose_routes(state, edit rng).move, choose_pounces(state, edit rng).move)
+}
+
+test "a certain win leaves out a load that would fall short, whatever the store and the habits" {
+  var state = late_game(
+    1,
+    [("b3", :moss), ("d1", :sedge), ("f1", :sedge), ("h3", :berries)],
+    ["b3 h3", "d3 d1", "f3 f1"],
+  )
+
+  // The owl haunts one way to the sedge while the store runs down, and then lets it reopen.
+  for _ in 0..each(0..=2) {
+    for pounces in ["d2", "", ""] { state.play_night([], places(pounces)) }
+  }
+
+  expect state.deliveries() == 65 and state.ending() is none
+  var rng = random.new(1)
+  for routes in choose_routes(state, edit rng).plan {
+    expect Set.of(routes.map(moves.destination)) == Set.of(places("d1 f1 h3"))
+  }
+}
+
+test "a certain win may go the long way round" {
+  // The short ways to c1 and g1 both run through e2.
+  state = late_game(
+    2,
+    [("e1", :moss), ("c1", :moss), ("g1", :moss)],
+    ["e3 e1", "c1 g1", "e3 a3 a1 c1", "e3 i3 i1 g1"],
+  )
+  var rng = random.new(1)
+  routes = choose_routes(state, edit rng).move
+  open = grid.crossings().filter(crossing => moves.pounces_fault(state.field, [crossing]) is none)
+  for i, first in open {
+    for second in open[..i] {
+      var played = copy state
+      played.play_night(routes, [first, second])
+      expect played.ending() == :store_filled
+    }
+  }
+}
+
+test "with two of three patches behind one crossing, no win is certain, and the move is legal" {
+  state = no_certain_win()
+  expect state.deliveries() == 69
+
+  var rng = random.new(1)
+  plan = choose_routes(state, edit rng).plan
+  expect plan.size >= planning_rounds
+  expect plan.all(routes => moves.routes_fault(state.field, routes) is none)
 }

@@ -1,6 +1,8 @@
-// Lets tests name crossings as a player does, and gives them a small field to play on.
-import ./field { Field, Patch }
+// Lets tests name crossings as a player does, and gives them positions to play from.
+import ./field { Field, Food, Patch }
+import ./game { Game }
 import ./grid { Crossing }
+import ./moves { Route }
 
 pub fn at(name: Str) -> Crossing { Crossing.named(name) else panic("not a crossing") }
 
@@ -22,4 +24,38 @@ pub fn small_field() -> Field {
   ]))
   for corners in ["e3 e1", "e3 a3", "e3 f5 i5"] { field.dig(line(corners)) }
   field
+}
+
+// A game whose lemmings have picked row 5 bare, for 61 food and `moss_loads` of moss. That leaves
+// the given patches, and tunnels along the given lines.
+pub fn late_game(moss_loads: field.Loads, patches: [(Str, Food)], lines: [Str]) -> Game {
+  larder = Map.of_pairs([
+    (at("a5"), Patch { food: :berries }),
+    (at("c5"), Patch { food: :berries }),
+    (at("e5"), Patch { food: :berries, loads_left: 2 }),
+    (at("g5"), Patch { food: :sedge, loads_left: 1 }),
+    (at("i5"), Patch { food: :moss, loads_left: moss_loads }),
+  ])
+  var sites = larder
+  for (name, food) in patches { sites[at(name)] = Patch { food } }
+  var ground = Field.new(sites)
+  for corners in lines + ["e3 e5", "a5 i5"] { ground.dig(line(corners)) }
+
+  var state = Game.new(ground)
+  while state.field.patches.size > patches.size {
+    left = larder.keys().filter(site => state.field.patches.has(site))
+    routes: List<Route> = left.first_items(moves.max_foragers).map(site => line("e3 e5 {site}"))
+    state.play_night(routes, []) catch _ { panic("row 5 is open") }
+  }
+
+  state
+}
+
+// The lemmings are one food short, but every way to two of their three patches runs through e2.
+pub fn no_certain_win() -> Game {
+  late_game(
+    2,
+    [("c1", :moss), ("g1", :moss), ("b3", :moss)],
+    ["e3 e1", "c1 g1", "e3 b3", "a5 a3 b3"],
+  )
 }

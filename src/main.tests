@@ -1,5 +1,6 @@
 // These tests play the real program, on a simulated machine.
 import server/scenarios { run_command }
+import ./helpers { places }
 
 fn with_game(scene: fn()) { scenarios.run(main, autostart: false, scene) }
 
@@ -100,5 +101,51 @@ test "the lemmings take the same routes, wherever the player pounces" with scena
     })
 
     expect Set.of(routes).size == 1
+  })
+}
+
+const eight_nights_of_pounces = """
+  pounce d2 f2
+  pounce f2 c3
+  pounce d2 d4
+  pounce c3 g3
+  pounce d2 f2
+  pounce f2 d2
+  pounce f2 c3
+  pounce f2 g3
+  """
+
+// Expects the game to reach this score before this night, and the lemmings to win on it.
+fn expect_certain_win(played: Str, score: Str, night: Int) {
+  (before, some(rest)) = played.cut_text("Night {night} of") else panic("the game lasts that long")
+  expect before.contains(score)
+  expect rest.count("Dawn") == 1 and rest.contains("You lose.")
+
+  // Outside the drift, the three routes share no crossing.
+  routes = lines_with(rest, "  e3-").map(line => "{line.cut_last(' ').1 else ""}")
+  walked = routes
+    .flat_map(route => places(route.replace("-", " ")))
+    .filter(crossing => not crossing.is_under_drift())
+  expect routes.size == 3 and Set.of(walked).size == walked.size
+
+  // The plan held nothing else, and the odds say so.
+  (_, some(odds)) = lines_with(rest, "odds were")[0].cut(':') else panic("the odds have a title")
+  for chance in odds.trim_suffix(", …").trim_suffix(".").split(',') {
+    expect walked.any(crossing => chance == " {crossing} 100%")
+  }
+}
+
+test "lemmings who are one food short take a certain win" with scenarios {
+  with_game(() => {
+    played = transcript("owl --seed {each(14, 0)}", "pass\n".repeat(12))
+    expect_certain_win(played, "69 of 70 food, owl 0 of 12", 5)
+  })
+}
+
+test "the lemmings take a certain win when the owl is one catch short" with scenarios {
+  with_game(() => {
+    last = each("pass", "pounce f2 g3", "pounce c3 d2")
+    played = transcript("owl --seed 8", "{eight_nights_of_pounces}\n{last}")
+    expect_certain_win(played, "68 of 70 food, owl 11 of 12", 9)
   })
 }

@@ -85,6 +85,27 @@ def audit(side, text):
     assert ("You win!" if (delivered >= 70) == (side == "lemmings") else "You lose.") in text
 
 
+def loads_in_reach(text):
+    symbols, open_tunnels = read_map(text)
+    reached = {"e3"}
+    while onward := {end for ends in open_tunnels if ends & reached for end in ends} - reached:
+        reached |= onward
+    return [LOADS[symbols[name]] for name in reached if symbols[name] in LOADS]
+
+
+def check_lemmings_go_for_the_win(seed):
+    """Against an owl that always passes, they never all stay home with a winning load in reach."""
+    text = subprocess.run(
+        [PROGRAM, "owl", "--seed", str(seed)], input=b"pass\n" * 12, capture_output=True, check=True
+    ).stdout.decode()
+    parts, delivered = text.split("── Dawn ──"), 0
+    for before, after in zip(parts, parts[1:]):
+        if "No forager left the nest." in after:
+            assert all(delivered + load < 70 for load in loads_in_reach(before)), f"seed {seed}"
+        delivered = int(re.search(r"Store: (\d+) delivered", after)[1])
+    assert "You lose." in text, f"seed {seed}"
+
+
 def check_wild_input():
     lines = [b"\xff\x00\x1b[2J", b"dig" + b" a1 i5" * 100_000, b"pass", b"send " + b"d1," * 10_000 + b"d1"]
     text = subprocess.run(
@@ -98,5 +119,7 @@ signal.alarm(120)  # A prompt that's never flushed would otherwise hang the scri
 for seed in range(10):
     for side in ["lemmings", "owl"]:
         audit(side, play(side, seed))
+for seed in range(400):
+    check_lemmings_go_for_the_win(seed)
 check_wild_input()
 assert subprocess.run([PROGRAM, "fox"], capture_output=True).returncode == 2
