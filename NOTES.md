@@ -1,13 +1,9 @@
 # Notes
 
 ## Open questions
-SPEC.md is a brief. These were decided without its owner.
-- **How long does a collapse last?** Two nights, unless it's dug out sooner. The owl pounces twice a
-  night and the lemmings dig once, so lasting collapses would leave them no network to route through.
-- **Do routes stay secret for good?** No. Each side learns the other's move at dawn, and the computer
-  uses your past nights against you. That's what makes a predictable crossing costly.
-- **Who wins?** The lemmings, once the store will feed their pups until the thaw. The owl, if it
-  catches enough foragers first, or if the pups go hungry.
+- **Must the computer dig for a certain win?** Taken as no: a win counts as certain after the dig that
+  it made. It judges a hundred stretches by what they promise, and may miss one that would make a win
+  certain.
 
 ## Rules that must always hold
 1. A forager is caught only where its route meets a pounce, and there it never gets away.
@@ -17,8 +13,12 @@ SPEC.md is a brief. These were decided without its owner.
 5. A pounce collapses its crossing, and never lands on the nest or other shelter.
 6. Tunnels come only from digging: one stretch a night, which the owl gets to see.
 7. Every game has a winner by the thaw.
+8. The computer's lemmings never pass up a certain win: legal routes that, after tonight's dig, would
+   take the deliveries to 70 wherever the owl pounced. Every move in their plan is then such a win.
 
 ## Other rules that a player would notice
+- A collapse lasts two nights, unless it's dug out sooner.
+- Each side learns the other's move at dawn. The odds shown are those of the plan that was drawn from.
 - The store starts empty. The pups eat 7 a night from night 3 to night 12, after that night's
   deliveries. If there's less, they eat it all and the owl wins.
 - If both sides reach their goals on the same night, the lemmings win.

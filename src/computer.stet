@@ -47,6 +47,9 @@ pub fn choose_pounces(state: Game, edit rng: Rng) -> Choice<List<Crossing>> {
 }
 
 pub fn choose_routes(state: Game, edit rng: Rng) -> Choice<List<Route>> {
+  claim every routes in result.plan { not state.passes_up_a_win(routes) }
+  claim result.plan.has(result.move)
+
   var planner = Planner.new(state.field, stakes(state), edit rng)
   var plan = planner.plan(planning_rounds).routes
   for night in state.nights { planner.expect_pounces(night.pounces, rounds_per_past_night) }

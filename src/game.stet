@@ -63,6 +63,15 @@ pub fn Game.ending(self) -> Ending? {
   none
 }
 
+// The routes would take the deliveries to the lemmings' goal, wherever the owl pounced.
+pub spec fn Game.is_certain_win(self, routes: [Route]) -> Bool {
+  moves.are_sure_to_deliver(@field, routes, winter_food - @deliveries())
+}
+
+pub spec fn Game.passes_up_a_win(self, routes: [Route]) -> Bool {
+  not @is_certain_win(routes) and any others: List<Route> { @is_certain_win(others) }
+}
+
 pub fn Game.dig(edit self, stretch: [Crossing]) {
   require not @has_dug
   claim if fails { identical(self, old self) }
@@ -83,6 +92,7 @@ pub fn Game.play_night(edit self, routes: [Route], pounces: [Crossing]) {
     == (moves.are_legal_routes(old @field, routes)
       and moves.pounces_fault(old @field, pounces) is none)
   claim identical(@field.tunnels, old @field.tunnels)
+  claim if succeeds and (old self).is_certain_win(routes) { @ending() == :store_filled }
   claim if succeeds {
     every crossing in pounces {
       @field.is_collapsed(crossing)
@@ -103,6 +113,8 @@ pub fn Game.play_night(edit self, routes: [Route], pounces: [Crossing]) {
   if moves.pounces_fault(@field, pounces) is some(fault) { fail fault }
 
   trips = routes.map(route => moves.walk(@field, route, pounces))
+  prove trips.sum(trip => trip.delivery())
+    == moves.haul(@field, routes, pounces.first() else grid.nest, pounces.last() else grid.nest)
   for trip in trips {
     if trip.caught_at is none { @field.harvest(moves.destination(trip.route)) }
   }

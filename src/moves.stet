@@ -68,6 +68,30 @@ pub spec fn are_legal_routes(field: Field, routes: [Route]) -> Bool {
   }
 }
 
+// Whether the owl could catch the forager at this crossing.
+pub spec fn is_exposed(field: Field, route: [Crossing], crossing: Crossing) -> Bool {
+  route.has(crossing) and not field.is_sheltered(crossing)
+}
+
+pub spec fn load_of(field: Field, route: Route) -> Int {
+  field.patches.get(route[route.size - 1])?.food.load else 0
+}
+
+// The food that gets home past two pounces. A sheltered crossing stands for one that isn't made.
+pub spec fn haul(field: Field, routes: [Route], first: Crossing, second: Crossing) -> Int {
+  routes.sum(route => {
+    is_caught = is_exposed(field, route, first) or is_exposed(field, route, second)
+    if is_caught { 0 } else { load_of(field, route) }
+  })
+}
+
+// The routes are legal, and bring home at least this much food wherever the owl pounces.
+pub spec fn are_sure_to_deliver(field: Field, routes: [Route], food: Int) -> Bool {
+  opaque
+  are_legal_routes(field, routes)
+    and every first: Crossing, second: Crossing { haul(field, routes, first, second) >= food }
+}
+
 fn route_fault(field: Field, route: Route) -> BadRoutes? {
   claim (result is none) == is_walkable(field, route)
 

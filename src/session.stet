@@ -17,6 +17,9 @@ fn night_as_owl(edit state: Game, edit rng: Rng) {
 
   claim never uses Stdin except [player.ask_pounces]
 
+  // If tonight's dig leaves a certain win, the routes that get played are one.
+  claim before Game.play_night(dug, routes, _) { not dug.passes_up_a_win(routes) }
+
   if computer.choose_stretch(state, edit rng) is some(stretch) {
     state.dig(stretch) catch _ { panic("the computer digs only legal stretches") }
     Console.print("You hear digging along {report.names(stretch, "-")}.")
