@@ -64,6 +64,8 @@ pub fn Field.is_sheltered(self, crossing: Crossing) -> Bool {
 }
 
 pub fn Field.exits(self, from: Crossing) -> List<Crossing> {
+  claim every to: Crossing { result.has(to) == @is_open(from, to) }
+
   from.neighbors().filter(to => @is_open(from, to))
 }
 

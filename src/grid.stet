@@ -28,6 +28,8 @@ pub fn Crossing.named(name: Str) -> Crossing? {
 
 // Every crossing, in reading order.
 pub fn crossings() -> List<Crossing> {
+  claim result.size == width * height and every i, crossing in result { crossing.index() == i }
+
   var all = List<Crossing>()
   for row in 0..height {
     for column in 0..width { all.push(Crossing { column, row }) }
@@ -45,6 +47,8 @@ pub fn Crossing.distance(self, other: Crossing) -> Int {
 }
 
 pub fn Crossing.neighbors(self) -> List<Crossing> {
+  claim every other: Crossing { result.has(other) == (@distance(other) == 1) }
+
   [(-1, 0), (1, 0), (0, -1), (0, 1)].filter_map(
     ((across, down)) => Crossing.at(@column + across, @row + down)
   )
@@ -75,15 +79,45 @@ pub fn line_through(corners: [Crossing]) -> List<Crossing> {
 
 // A set of crossings in one word, since the computer compares millions of them each night.
 pub type Footprint { bits: u64 = 0 }
+  claim @bits < 1 << (width * height)
+
+pub spec fn Footprint.has(self, crossing: Crossing) -> Bool {
+  opaque
+  (@bits & (u64(1) << crossing.index())) != 0
+}
 
 pub fn Footprint.of(members: [Crossing]) -> Footprint {
+  claim every crossing: Crossing { result.has(crossing) == members.has(crossing) }
+
   var footprint = Footprint {}
   for crossing in members { footprint.add(crossing) }
   footprint
 }
 
-pub fn Footprint.add(edit self, crossing: Crossing) { @bits |= u64(1) << crossing.index() }
+pub fn Footprint.add(edit self, crossing: Crossing) {
+  claim every other: Crossing { @has(other) == (other == crossing or (old self).has(other)) }
 
-pub fn Footprint.meets(self, other: Footprint) -> Bool { (@bits & other.bits) != 0 }
+  @bits |= u64(1) << crossing.index()
+}
 
-pub fn Footprint.is_within(self, other: Footprint) -> Bool { (@bits & ~other.bits) == 0 }
+pub fn Footprint.meets(self, other: Footprint) -> Bool {
+  claim result == any crossing: Crossing { @has(crossing) and other.has(crossing) }
+
+  // The lowest bit that's in both names a crossing that they share.
+  spec lowest = Int((@bits & other.bits).trailing_zeros())
+  prove if (@bits & other.bits) != 0 {
+    Crossing.at(lowest % width, lowest / width) is some(both) and @has(both) and other.has(both)
+  }
+
+  (@bits & other.bits) != 0
+}
+
+pub fn Footprint.is_within(self, other: Footprint) -> Bool {
+  claim if result {
+    every crossing: Crossing {
+      if @has(crossing) { other.has(crossing) }
+    }
+  }
+
+  (@bits & ~other.bits) == 0
+}
