@@ -1,6 +1,7 @@
 // The computer's moves, for either side. They depend only on the Game, which holds nothing about
 // tonight's routes or pounces until both have been chosen.
 import random { Rng }
+import ./endgame
 import ./field { Field }
 import ./game { Game }
 import ./grid { Crossing }
@@ -49,6 +50,10 @@ pub fn choose_pounces(state: Game, edit rng: Rng) -> Choice<List<Crossing>> {
 pub fn choose_routes(state: Game, edit rng: Rng) -> Choice<List<Route>> {
   claim every routes in result.plan { not state.passes_up_a_win(routes) }
   claim result.plan.has(result.move)
+
+  if endgame.certain_win(state.field, stakes(state).food_needed) is some(routes) {
+    return draw([routes], edit rng)
+  }
 
   var planner = Planner.new(state.field, stakes(state), edit rng)
   var plan = planner.plan(planning_rounds).routes

@@ -24,6 +24,8 @@ pub type Field {
   pub readonly patches: Map<Crossing, Patch>,
 }
   claim every tunnel in @tunnels { tunnel.0.distance(tunnel.1) == 1 }
+  // Every route to food has a crossing that the owl can strike, where it leaves the drift.
+  claim every site, _ in @patches { not site.touches_drift() }
 
 pub type BadStretch = too_long(steps: Int) | broken | out_of_reach | already_open
 
@@ -39,6 +41,8 @@ pub BadStretch is Shown {
 }
 
 pub fn Field.new(take patches: Map<Crossing, Patch>) -> Field {
+  require patches.all((site, _) => not site.touches_drift())
+
   Field { tunnels: Set(), collapses: [], patches }
 }
 

@@ -57,6 +57,11 @@ pub fn Crossing.neighbors(self) -> List<Crossing> {
 // A deep drift covers the nest and the crossing on each side of it.
 pub fn Crossing.is_under_drift(self) -> Bool { @row == nest.row and @distance(nest) <= 1 }
 
+// Whether the crossing is under the drift, or one step from it.
+pub fn Crossing.touches_drift(self) -> Bool {
+  (@row - nest.row).abs() <= 1 and @distance(nest) <= 2
+}
+
 // Lists every crossing on a line that visits the corners in order. Between two corners that share
 // neither a row nor a column, it runs along the row first.
 pub fn line_through(corners: [Crossing]) -> List<Crossing> {

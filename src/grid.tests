@@ -2,6 +2,10 @@ import ./helpers { at, line, places }
 
 expect "{nest}" == "e3"
 expect crossings().filter(crossing => crossing.is_under_drift()) == places("d3 e3 f3")
+
+expect crossings().filter(crossing => crossing.touches_drift())
+  == places("d2 e2 f2 c3 d3 e3 f3 g3 d4 e4 f4")
+
 expect at("a1").neighbors() == places("b1 a2")
 expect at("i5").neighbors() == places("h5 i4")
 expect line("d3 b2 b1") == places("d3 c3 b3 b2 b1")

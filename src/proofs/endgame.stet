@@ -1,0 +1,90 @@
+// Why three separate trails are a certain win, and why there's no other kind.
+part of endgame
+
+proof fn separate_trails_deliver(field: Field, a: Trail, b: Trail, c: Trail, food: Int) {
+  require are_separate(a, b), are_separate(a, c), are_separate(b, c)
+  require every trail in [a, b, c] {
+    trail.is_true_to(field)
+      and moves.is_walkable(field, trail.route)
+      and moves.load_of(field, trail.route) >= food
+  }
+
+  claim moves.are_sure_to_deliver(field, [a.route, b.route, c.route], food)
+}
+
+// Where a route comes out from under the drift. No patch grows that near, so the owl can strike it.
+spec fn weak_spot(field: Field, route: Route) -> Crossing {
+  claim if moves.is_walkable(field, route) { moves.is_exposed(field, route, result) }
+
+  route.first_where(crossing => not crossing.is_under_drift()) else grid.nest
+}
+
+spec fn share_no_risk(field: Field, a: Route, b: Route) -> Bool {
+  every crossing: Crossing {
+    not (moves.is_exposed(field, a, crossing) and moves.is_exposed(field, b, crossing))
+  }
+}
+
+proof fn it_takes_three(field: Field, routes: [Route], food: Int) {
+  require food >= 1, moves.are_sure_to_deliver(field, routes, food)
+  claim routes.size == 3
+
+  prove moves.haul(field, routes, grid.nest, grid.nest) >= food
+
+  last = routes[routes.size - 1]
+  prove moves.haul(field, routes, weak_spot(field, routes[0]), weak_spot(field, last)) >= food
+}
+
+// The owl can stop foragers i and j, so k's load has to be enough. If one pounce could stop them
+// both, the other would stop k.
+proof fn any_one_may_be_left(field: Field, routes: [Route], food: Int, i: Size, j: Size, k: Size) {
+  require food >= 1, moves.are_sure_to_deliver(field, routes, food)
+  require routes.size == 3, i < j < 3, i + j + k == 3
+  claim moves.load_of(field, routes[k]) >= food
+  claim share_no_risk(field, routes[i], routes[j])
+
+  prove moves.haul(field, routes, weak_spot(field, routes[i]), weak_spot(field, routes[j])) >= food
+  prove every crossing: Crossing {
+    not (moves.is_exposed(field, routes[i], crossing)
+      and moves.is_exposed(field, routes[j], crossing))
+  } by {
+    prove moves.haul(field, routes, crossing, weak_spot(field, routes[k])) >= food
+  }
+}
+
+proof fn stay_separate(field: Field, first: Route, second: Route, a: Trail, b: Trail) {
+  require share_no_risk(field, first, second), first.last() != second.last()
+  require a.is_true_to(field), a.is_as_safe_as(first), b.is_as_safe_as(second)
+  claim are_separate(a, b)
+}
+
+// Any certain win would still be one with a sensible trail in place of each route.
+proof fn no_other_routes_deliver(field: Field, trails: [Trail], food: Int) {
+  require food >= 1
+  require every route: Route {
+    if moves.is_walkable(field, route) and moves.load_of(field, route) >= food {
+      any trail in trails { trail.is_as_safe_as(route) }
+    }
+  }
+
+  require every trail in trails { trail.is_true_to(field) }
+  require every a: Trail, b: Trail, c: Trail { not are_three_separate(trails, a, b, c) }
+  claim every routes: List<Route> { not moves.are_sure_to_deliver(field, routes, food) } by {
+    if moves.are_sure_to_deliver(field, routes, food) {
+      it_takes_three(field, routes, food)
+      any_one_may_be_left(field, routes, food, 0, 1, 2)
+      any_one_may_be_left(field, routes, food, 0, 2, 1)
+      any_one_may_be_left(field, routes, food, 1, 2, 0)
+
+      // The three trails are as separate as the routes, so the search would have found them.
+      if trails.first_where(trail => trail.is_as_safe_as(routes[0])) is some(a)
+          and trails.first_where(trail => trail.is_as_safe_as(routes[1])) is some(b)
+          and trails.first_where(trail => trail.is_as_safe_as(routes[2])) is some(c) {
+        stay_separate(field, routes[0], routes[1], a, b)
+        stay_separate(field, routes[0], routes[2], a, c)
+        stay_separate(field, routes[1], routes[2], b, c)
+        prove are_three_separate(trails, a, b, c)
+      }
+    }
+  }
+}
