@@ -106,3 +106,10 @@ test "with two of three patches behind one crossing, no win is certain, and the 
   expect plan.size >= planning_rounds
   expect plan.all(routes => moves.routes_fault(state.field, routes) is none)
 }
+
+test "with no certain win, lemmings who are one food short still go out, by varied routes" {
+  var rng = random.new(1)
+  plan = choose_routes(no_certain_win(), edit rng).plan
+  expect plan.count(routes => routes.is_empty()) == 0
+  expect Set.of(plan).size > 1
+}
