@@ -22,6 +22,9 @@
 - The store starts empty. The pups eat 7 a night from night 3 to night 12, after that night's
   deliveries. If there's less, they eat it all and the owl wins.
 - If both sides reach their goals on the same night, the lemmings win.
+- Where no win is certain, the computer takes more risk for a load that would win than for an ordinary
+  one, and as the owl it guards such a load more. Its foragers may still stay home if the owl can
+  stop them all.
 - A field has three patches each of moss (4 food a load), sedge (5) and berries (7), the richer ones
   farther out. Only the moss has tunnels at first.
 - A patch holds three loads, and takes one forager a night. A caught forager's load stays there.

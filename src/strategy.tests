@@ -71,6 +71,36 @@ test "foragers stay home when the food isn't worth the risk" {
   expect plans.routes.count(routes => routes.is_empty()) > 950
 }
 
+type Amount = Int where 1 <= it <= 12
+
+test "needing less food keeps no forager at home" (
+  food_needed: Amount,
+  life_cost: Amount,
+  ambushes: List<[Crossing; 2]>,
+) {
+  var far = planner_for(small_field(), Stakes { food_needed: 99, life_cost })
+  var near = planner_for(small_field(), Stakes { food_needed, life_cost })
+  for pounces in ambushes {
+    far.expect_pounces(pounces, 1)
+    near.expect_pounces(pounces, 1)
+  }
+
+  expect Set.of(near.best_routes()).has_all(Set.of(far.best_routes()))
+}
+
+test "a risk that's just too much for a load is taken when that load would win" {
+  route: Route = line(each("e3 e1", "e3 a3", "e3 f5 i5"))
+  load = small_field().patches[moves.destination(route)].food.load
+  food_needed = each(1..=8)
+  life_cost = each(1..=10)
+
+  // An ordinary load breaks even at `load` catches for every `life_cost` trips that get home.
+  var planner = planner_for(small_field(), Stakes { food_needed, life_cost })
+  planner.expect_pounces([route[route.size - 2]], load + 1)
+  planner.expect_pounces([], life_cost)
+  expect planner.best_routes().has(route) == (load >= food_needed)
+}
+
 test "once the plans have settled, a habit decides the best reply" {
   habit: Route = line(each("e3 e1", "e3 e5", "e3 b3", "e3 h3"))
   spoke = habit[habit.size - 2]
