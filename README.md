@@ -49,7 +49,7 @@ predictable ones.
 ## The computer
 Each night it keeps a list of moves for each side, and a thousand times over, adds to each list the
 best reply to the other (src/strategy.stet). Then it adds a share of moves aimed at your past nights,
-and draws its move from the list. Playing itself, it won 207 of 400 games as the lemmings.
+and draws its move from the list. Playing itself, it won 215 of 400 games as the lemmings.
 
 ## What's proved
 - A forager is caught exactly when its route meets a pounce, and at a crossing that's in both.

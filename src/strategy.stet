@@ -3,15 +3,19 @@
 // to the other's plan so far, which drives both toward odds that can't be outguessed.
 import random { Rng }
 import ./field { Field, Food }
+import ./game
 import ./grid { Crossing, Footprint }
 import ./moves { Route, Trip }
 import ./routing
 
-// The lemmings score the food that they bring home and still need, less `life_cost` for each
-// forager that's caught. The owl wants that score low.
+// The lemmings score the food that they bring home, less `life_cost` for each forager that's
+// caught. The owl wants that score low.
 pub data Stakes { food_needed: Int, life_cost: Int }
 
-fn Stakes.gain(self, food: Food) -> Int { min(food.load, @food_needed) }
+// A load that wins the game is worth the whole winter's food, however little of it is needed.
+fn Stakes.gain(self, food: Food) -> Int {
+  if food.load >= @food_needed { game.winter_food } else { food.load }
+}
 
 // A route that a forager could take. `hits` counts the owl's moves so far that would catch it.
 data Errand { route: Route, exposed: Footprint, hits: Int = 0 }

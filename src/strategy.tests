@@ -101,6 +101,15 @@ test "a risk that's just too much for a load is taken when that load would win" 
   expect planner.best_routes().has(route) == (load >= food_needed)
 }
 
+test "the owl watches the way to a winning load more" {
+  watched = [8, 7].map(food_needed => {
+    plans_for(small_field(), Stakes { ..stakes, food_needed }).pounces
+      .count(pounces => pounces.any(crossing => line("e3 f5 i5").has(crossing)))
+  })
+
+  expect watched[1] > watched[0]
+}
+
 test "once the plans have settled, a habit decides the best reply" {
   habit: Route = line(each("e3 e1", "e3 e5", "e3 b3", "e3 h3"))
   spoke = habit[habit.size - 2]
