@@ -9,6 +9,7 @@ import random
 import re
 import signal
 import subprocess
+from concurrent.futures import ThreadPoolExecutor
 
 PROGRAM = os.environ["PROGRAM"]
 COLUMNS = "abcdefghi"
@@ -119,7 +120,7 @@ signal.alarm(120)  # A prompt that's never flushed would otherwise hang the scri
 for seed in range(10):
     for side in ["lemmings", "owl"]:
         audit(side, play(side, seed))
-for seed in range(400):
-    check_lemmings_go_for_the_win(seed)
+with ThreadPoolExecutor(4) as pool:
+    list(pool.map(check_lemmings_go_for_the_win, range(400)))
 check_wild_input()
 assert subprocess.run([PROGRAM, "fox"], capture_output=True).returncode == 2
