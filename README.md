@@ -51,18 +51,26 @@ Each night it keeps a list of moves for each side, and a thousand times over, ad
 best reply to the other (src/strategy.stet). Then it adds a share of moves aimed at your past nights,
 and draws its move from the list. Playing itself, it won 215 of 400 games as the lemmings.
 
+A load that would win the game counts for far more than an ordinary one. And if, after their dig, the
+computer's lemmings have routes that win wherever you pounce, those are their whole plan
+(src/endgame.stet), so the odds at dawn are 100%.
+
 ## What's proved
 - A forager is caught exactly when its route meets a pounce, and at a crossing that's in both.
 - Every route that's walked runs from the nest to food, through dug tunnels and no collapse.
 - The store equals deliveries minus meals, and is never negative. A forager that gets home delivers
   one load of its patch's food, and a caught one delivers nothing.
 - The computer draws its routes or pounces once, before it asks for yours, and plays what it drew.
+- The computer's lemmings never pass up a certain win. If, after their dig, any legal routes would
+  reach 70 food wherever you pounced, every move in their plan does, and they win that night.
 - A pounce collapses its crossing, and never lands on the nest, the drift or a patch.
 - A dig adds only the tunnels of its stretch, which has at most six steps. The night adds no others.
 - The rules name a winner by the twelfth night.
 
-That nobody digs twice in a night, and that the computer's moves are legal, is checked at run time.
+That nobody digs twice in a night, that the computer's moves are legal, and that no patch grows next
+to the drift, is checked at run time.
 
 The rest is only tested: who wins, how long collapses and patches last, where a stretch may start,
-how well the computer plays, reading commands, and all that's printed. test/play.py plays whole games
-against the built program, and checks the printed results against the printed maps.
+where the computer digs and how well it plays when no win is certain, reading commands, and all that's
+printed. test/play.py plays whole games against the built program, and checks the printed results
+against the printed maps.
