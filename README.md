@@ -70,7 +70,7 @@ computer's lemmings have routes that win wherever you pounce, those are their wh
 That nobody digs twice in a night, that the computer's moves are legal, and that no patch grows next
 to the drift, is checked at run time.
 
-The rest is only tested: who wins, how long collapses and patches last, where a stretch may start,
-where the computer digs and how well it plays when no win is certain, reading commands, and all that's
-printed. test/play.py plays whole games against the built program, and checks the printed results
-against the printed maps.
+The rest is only tested: who wins otherwise, how long collapses and patches last, where a stretch
+may start, where the computer digs, how well it plays when no win is certain, reading commands, and
+all that's printed. test/play.py plays whole games against the built program, and checks the printed
+results against the printed maps.
