@@ -51,6 +51,8 @@ pub fn Field.has_tunnel(self, from: Crossing, to: Crossing) -> Bool {
 }
 
 pub fn Field.is_dug(self, crossing: Crossing) -> Bool {
+  claim result == any tunnel in @tunnels { tunnel.0 == crossing or tunnel.1 == crossing }
+
   crossing.neighbors().any(next => @has_tunnel(crossing, next))
 }
 

@@ -89,8 +89,7 @@ pub fn Game.dig(edit self, stretch: [Crossing]) {
 pub fn Game.play_night(edit self, routes: [Route], pounces: [Crossing]) {
   claim if fails { identical(self, old self) }
   claim succeeds
-    == (moves.are_legal_routes(old @field, routes)
-      and moves.pounces_fault(old @field, pounces) is none)
+    == (moves.are_legal_routes(old @field, routes) and moves.are_legal_pounces(old @field, pounces))
   claim identical(@field.tunnels, old @field.tunnels)
   claim if succeeds and (old self).is_certain_win(routes) { @ending() == :store_filled }
   claim if succeeds {

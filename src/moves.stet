@@ -52,7 +52,8 @@ pub fn Trip.delivery(self) -> Int {
   if @caught_at is none { @food.load } else { 0 }
 }
 
-// This reads the field's data, so that it doesn't depend on `Field.is_open` being right.
+// The rules for moves read the field's data and spell out their numbers, so that they don't depend
+// on the helpers and constants of the code that they judge.
 pub spec fn is_walkable(field: Field, route: Route) -> Bool {
   route[0] == nest and field.patches.has(route[route.size - 1]) and every i in 1..route.size {
     (field.tunnels.has((route[i - 1], route[i])) or field.tunnels.has((route[i], route[i - 1])))
@@ -63,8 +64,22 @@ pub spec fn is_walkable(field: Field, route: Route) -> Bool {
 }
 
 pub spec fn are_legal_routes(field: Field, routes: [Route]) -> Bool {
-  routes.size <= max_foragers and every i in 0..routes.size {
+  routes.size <= 3 and every i in 0..routes.size {
     is_walkable(field, routes[i]) and every j in 0..i { routes[j].last() != routes[i].last() }
+  }
+}
+
+// The crossing has a tunnel that hasn't collapsed, and is neither a patch nor d3, e3 or f3.
+pub spec fn can_be_struck(field: Field, crossing: Crossing) -> Bool {
+  not (crossing.row == 2 and 3 <= crossing.column <= 5)
+    and not field.patches.has(crossing)
+    and every collapse in field.collapses { collapse.crossing != crossing }
+    and any tunnel in field.tunnels { tunnel.0 == crossing or tunnel.1 == crossing }
+}
+
+pub spec fn are_legal_pounces(field: Field, pounces: [Crossing]) -> Bool {
+  pounces.size <= 2 and every i in 0..pounces.size {
+    can_be_struck(field, pounces[i]) and every j in 0..i { pounces[j] != pounces[i] }
   }
 }
 
@@ -117,9 +132,7 @@ pub fn routes_fault(field: Field, routes: [Route]) -> BadRoutes? {
 }
 
 pub fn pounces_fault(field: Field, pounces: [Crossing]) -> BadPounces? {
-  claim if result is none {
-    pounces.size <= max_pounces and every crossing in pounces { not field.is_sheltered(crossing) }
-  }
+  claim (result is none) == are_legal_pounces(field, pounces)
 
   if pounces.size > max_pounces { return :too_many }
   for i, crossing in pounces {
