@@ -2,6 +2,8 @@
 import graph
 import ./grid { Crossing, nest }
 
+part proofs/field
+
 pub const max_stretch_steps = 6
 pub const collapse_nights = 2
 pub const loads_per_patch = 3
@@ -61,6 +63,10 @@ pub fn Field.is_collapsed(self, crossing: Crossing) -> Bool {
 }
 
 pub fn Field.is_open(self, from: Crossing, to: Crossing) -> Bool {
+  claim result
+    == ((@tunnels.has((from, to)) or @tunnels.has((to, from)))
+      and every collapse in @collapses { collapse.crossing != from and collapse.crossing != to })
+
   @has_tunnel(from, to) and not @is_collapsed(from) and not @is_collapsed(to)
 }
 
@@ -75,18 +81,58 @@ pub fn Field.exits(self, from: Crossing) -> List<Crossing> {
   from.neighbors().filter(to => @is_open(from, to))
 }
 
+// Crossings in the order that they're visited. Unlike the code's lists, it may be of any length.
+spec data Walk { crossings: List<Crossing> }
+
+spec fn Field.leads_to(self, walk: [Crossing], end: Crossing) -> Bool {
+  walk.first() == nest
+    and walk.last() == end
+    and every i in 1..walk.size { @is_open(walk[i - 1], walk[i]) }
+}
+
+pub spec fn Field.can_walk_to(self, crossing: Crossing) -> Bool {
+  opaque
+  any walk: Walk { @leads_to(walk.crossings, crossing) }
+}
+
 // The crossings that a lemming can walk to from the nest.
-pub fn Field.reachable(self) -> Set<Crossing> { graph.reachable([nest], from => @exits(from)) }
+pub fn Field.reachable(self) -> Set<Crossing> {
+  claim every crossing: Crossing { result.has(crossing) == @can_walk_to(crossing) }
+
+  found = graph.reachable([nest], from => @exits(from))
+  prove every from in found.keys() {
+    every to in @exits(from) { found.has(to) }
+  }
+
+  prove every from in found.keys() {
+    every to: Crossing { @exits(from).has(to) == @is_open(from, to) }
+  }
+
+  prove is_in_search_order(self, found.keys())
+  prove every from in found.keys() {
+    every to: Crossing {
+      if @is_open(from, to) { found.has(to) }
+    }
+  }
+
+  proof search_matches_walks(self, found.keys())
+  found
+}
 
 pub spec fn is_unbroken(line: [Crossing]) -> Bool {
   every i in 1..line.size { line[i - 1].distance(line[i]) == 1 }
 }
 
 // A stretch is one short, unbroken line that the lemmings can get to, and that opens something.
+pub spec fn Field.is_legal_stretch(self, stretch: [Crossing]) -> Bool {
+  stretch.size - 1 <= 6
+    and is_unbroken(stretch)
+    and any crossing in stretch { @can_walk_to(crossing) }
+    and any i in 1..stretch.size { not @is_open(stretch[i - 1], stretch[i]) }
+}
+
 pub fn Field.stretch_fault(self, stretch: [Crossing]) -> BadStretch? {
-  claim if result is none {
-    stretch.size - 1 <= max_stretch_steps and is_unbroken(stretch)
-  }
+  claim (result is none) == @is_legal_stretch(stretch)
 
   if stretch.size - 1 > max_stretch_steps { return :too_long(stretch.size - 1) }
   var opens_something = false

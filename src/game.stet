@@ -75,7 +75,13 @@ pub spec fn Game.passes_up_a_win(self, routes: [Route]) -> Bool {
 pub fn Game.dig(edit self, stretch: [Crossing]) {
   require not @has_dug
   claim if fails { identical(self, old self) }
-  claim if succeeds { @has_dug and stretch.size - 1 <= field.max_stretch_steps }
+  claim succeeds == (old @field).is_legal_stretch(stretch)
+  claim if succeeds { @has_dug and stretch.size - 1 <= 6 }
+  claim if succeeds {
+    every i in 1..stretch.size { @field.is_open(stretch[i - 1], stretch[i]) }
+  }
+
+  claim every tunnel in old @field.tunnels { @field.tunnels.has(tunnel) }
   claim every tunnel in @field.tunnels {
     (old @field.tunnels).has(tunnel)
       or any i in 1..stretch.size { tunnel == (stretch[i - 1], stretch[i]) }
