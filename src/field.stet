@@ -26,6 +26,7 @@ pub type Field {
   pub readonly patches: Map<Crossing, Patch>,
 }
   claim every tunnel in @tunnels { tunnel.0.distance(tunnel.1) == 1 }
+  claim every collapse in @collapses { 1 <= collapse.nights_left <= 2 }
   // Every route to food has a crossing that the owl can strike, where it leaves the drift.
   claim every site, _ in @patches { not site.touches_drift() }
 
@@ -60,6 +61,11 @@ pub fn Field.is_dug(self, crossing: Crossing) -> Bool {
 
 pub fn Field.is_collapsed(self, crossing: Crossing) -> Bool {
   @collapses.any(collapse => collapse.crossing == crossing)
+}
+
+// Unless it's dug out, the crossing will still be collapsed tomorrow night.
+pub spec fn Field.is_freshly_collapsed(self, crossing: Crossing) -> Bool {
+  any collapse in @collapses { collapse.crossing == crossing and collapse.nights_left > 1 }
 }
 
 pub fn Field.is_open(self, from: Crossing, to: Crossing) -> Bool {
@@ -154,6 +160,8 @@ pub fn Field.dig(edit self, line: [Crossing]) {
     (old @tunnels).has(tunnel) or any i in 1..line.size { tunnel == (line[i - 1], line[i]) }
   }
 
+  claim @collapses == (old @collapses).filter(collapse => not line.has(collapse.crossing))
+
   for i in 1..line.size { @tunnels.add((line[i - 1], line[i])) }
   @collapses.retain(collapse => not line.has(collapse.crossing))
 }
@@ -168,6 +176,15 @@ pub fn Field.harvest(edit self, crossing: Crossing) {
   }
 }
 
+// After a night, its pounces have two nights to go, and only the night before's have one.
+pub spec fn Field.has_collapses_after(self, before: Field, pounces: [Crossing]) -> Bool {
+  every crossing: Crossing {
+    @is_freshly_collapsed(crossing) == pounces.has(crossing)
+      and @is_collapsed(crossing)
+        == (pounces.has(crossing) or before.is_freshly_collapsed(crossing))
+  }
+}
+
 // Collapses the crossings that the owl struck, and brings older collapses a night nearer to
 // opening.
 pub fn Field.end_night(edit self, pounces: [Crossing]) {
@@ -175,6 +192,8 @@ pub fn Field.end_night(edit self, pounces: [Crossing]) {
   claim every collapse in @collapses {
     pounces.has(collapse.crossing) or (old self).is_collapsed(collapse.crossing)
   }
+
+  claim @has_collapses_after(old self, pounces)
 
   older = @collapses
     .filter(collapse => collapse.nights_left > 1)

@@ -40,3 +40,15 @@ test "a patch gives shelter until its last load is taken" {
   expect not field.is_sheltered(at("e1"))
   expect field.patches.keys() == places("a3 i5")
 }
+
+test "a crossing that's dug out and struck again is closed for two full nights" {
+  var field = small_field()
+  field.end_night(places("c3"))
+  field.dig(line("d3 c3"))
+  field.end_night(places("c3"))
+  field.end_night([])
+  expect field.is_collapsed(at("c3"))
+
+  field.end_night([])
+  expect not field.is_collapsed(at("c3"))
+}

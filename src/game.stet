@@ -33,8 +33,21 @@ pub type Game {
     == @nights.sum(night => night.trips.sum(trip => trip.delivery()))
       - @nights.sum(night => night.meals)
   claim @store >= 0
+  // Only a pounce closes a crossing, and never for more than two nights.
+  claim every collapse in @field.collapses {
+    any night in @nights.last_items(2) { night.pounces.has(collapse.crossing) }
+  }
+  claim every collapse in @field.collapses {
+    if collapse.nights_left > 1 {
+      @nights.last() is some(night) and night.pounces.has(collapse.crossing)
+    }
+  }
 
-pub fn Game.new(take field: Field) -> Game { Game { field } }
+pub fn Game.new(take field: Field) -> Game {
+  require field.collapses.is_empty()
+
+  Game { field }
+}
 
 // Nights are numbered from 1.
 pub fn Game.tonight(self) -> Int { @nights.size + 1 }
@@ -81,6 +94,12 @@ pub fn Game.dig(edit self, stretch: [Crossing]) {
     every i in 1..stretch.size { @field.is_open(stretch[i - 1], stretch[i]) }
   }
 
+  // It clears the collapses that are on the stretch, and leaves the others to run their time.
+  claim if succeeds {
+    @field.collapses
+      == (old @field.collapses).filter(collapse => not stretch.has(collapse.crossing))
+  }
+
   claim every tunnel in old @field.tunnels { @field.tunnels.has(tunnel) }
   claim every tunnel in @field.tunnels {
     (old @field.tunnels).has(tunnel)
@@ -97,6 +116,7 @@ pub fn Game.play_night(edit self, routes: [Route], pounces: [Crossing]) {
   claim succeeds
     == (moves.are_legal_routes(old @field, routes) and moves.are_legal_pounces(old @field, pounces))
   claim identical(@field.tunnels, old @field.tunnels)
+  claim if succeeds { @field.has_collapses_after(old @field, pounces) }
   claim if succeeds and (old self).is_certain_win(routes) { @ending() == :store_filled }
   claim if succeeds {
     every crossing in pounces {
@@ -124,11 +144,10 @@ pub fn Game.play_night(edit self, routes: [Route], pounces: [Crossing]) {
     if trip.caught_at is none { @field.harvest(moves.destination(trip.route)) }
   }
 
-  @field.end_night(pounces)
-
   food = @store + trips.sum(trip => trip.delivery())
   meals = min(@meals_due(), food)
   @store = food - meals
+  @field.end_night(pounces)
   @nights.push(Night { trips, pounces, meals })
   @has_dug = false
 }
