@@ -166,9 +166,23 @@ pub fn Field.dig(edit self, line: [Crossing]) {
   @collapses.retain(collapse => not line.has(collapse.crossing))
 }
 
+// Where there's no patch, there are no loads.
+pub spec fn Field.loads_at(self, site: Crossing) -> Int { @patches.get(site)?.loads_left else 0 }
+
+// No patch has appeared, or changed its kind of food.
+pub spec fn Field.has_only_patches_of(self, before: Field) -> Bool {
+  every site: Crossing {
+    if @patches.get(site) is some(patch) { before.patches.get(site)?.food == patch.food }
+  }
+}
+
 // Takes one load from a patch. A patch that's been picked bare is gone.
 pub fn Field.harvest(edit self, crossing: Crossing) {
   require @patches.has(crossing)
+  claim @has_only_patches_of(old self)
+  claim every site: Crossing {
+    @loads_at(site) == (old self).loads_at(site) - if site == crossing { 1 } else { 0 }
+  }
 
   match Loads.of(@patches[crossing].loads_left - 1) {
     some(left) => @patches[crossing].loads_left = left

@@ -23,6 +23,11 @@ pub fn Night.deliveries(self) -> Int { @trips.sum(trip => trip.delivery()) }
 
 pub fn Night.catches(self) -> Int { @trips.count(trip => trip.caught_at is not none) }
 
+// How many foragers got home from this patch.
+spec fn loads_taken(trips: [Trip], site: Crossing) -> Int {
+  trips.count(trip => trip.caught_at is none and trip.route.last() == site)
+}
+
 pub type Game {
   pub readonly field: Field,
   pub readonly nights: List<Night> = [],
@@ -89,6 +94,7 @@ pub fn Game.dig(edit self, stretch: [Crossing]) {
   require not @has_dug
   claim if fails { identical(self, old self) }
   claim succeeds == (old @field).is_legal_stretch(stretch)
+  claim identical(@field.patches, old @field.patches) and @nights == old @nights
   claim if succeeds { @has_dug and stretch.size - 1 <= 6 }
   claim if succeeds {
     every i in 1..stretch.size { @field.is_open(stretch[i - 1], stretch[i]) }
@@ -134,13 +140,28 @@ pub fn Game.play_night(edit self, routes: [Route], pounces: [Crossing]) {
       and night.meals == min((old self).meals_due(), old @store + night.deliveries())
   }
 
+  // A patch loses one load for each forager that gets home from it, and never two in a night.
+  claim @field.has_only_patches_of(old @field)
+  claim if succeeds and @nights.last() is some(night) {
+    every site: Crossing {
+      @field.loads_at(site) == (old @field).loads_at(site) - loads_taken(night.trips, site)
+    }
+  }
+
+  claim every site: Crossing { @field.loads_at(site) >= (old @field).loads_at(site) - 1 }
+
   if moves.routes_fault(@field, routes) is some(fault) { fail fault }
   if moves.pounces_fault(@field, pounces) is some(fault) { fail fault }
 
   trips = routes.map(route => moves.walk(@field, route, pounces))
   prove trips.sum(trip => trip.delivery())
     == moves.haul(@field, routes, pounces.first() else grid.nest, pounces.last() else grid.nest)
-  for trip in trips {
+  for i, trip in trips {
+    invariant @field.has_only_patches_of(old @field)
+    invariant every site: Crossing {
+      @field.loads_at(site) == (old @field).loads_at(site) - loads_taken(trips[..i], site)
+    }
+
     if trip.caught_at is none { @field.harvest(moves.destination(trip.route)) }
   }
 
