@@ -3,6 +3,8 @@ import ./field { Field }
 import ./grid { Crossing }
 import ./moves { Route, Trip }
 
+part proofs/game
+
 pub const winter_nights = 12
 pub const first_meal_night = 3  // The pups are born that night.
 pub const meals_per_night = 7
@@ -28,6 +30,11 @@ spec fn loads_taken(trips: [Trip], site: Crossing) -> Int {
   trips.count(trip => trip.caught_at is none and trip.route.last() == site)
 }
 
+// What the pups need on this night. It's kept apart from `meals_due`, so that it can judge it.
+spec fn appetite_on(night: Int) -> Int {
+  if night >= 3 { 7 } else { 0 }
+}
+
 pub type Game {
   pub readonly field: Field,
   pub readonly nights: List<Night> = [],
@@ -38,6 +45,7 @@ pub type Game {
     == @nights.sum(night => night.trips.sum(trip => trip.delivery()))
       - @nights.sum(night => night.meals)
   claim @store >= 0
+  claim every i, night in @nights { 0 <= night.meals <= appetite_on(i + 1) }
   // Only a pounce closes a crossing, and never for more than two nights.
   claim every collapse in @field.collapses {
     any night in @nights.last_items(2) { night.pounces.has(collapse.crossing) }
@@ -67,14 +75,40 @@ pub fn Game.catches(self) -> Int { @nights.sum(night => night.catches()) }
 fn meals_through(night: Int) -> Int { meals_per_night * max(night - first_meal_night + 1, 0) }
 
 pub fn Game.meals_due(self) -> Int {
+  claim result == appetite_on(@nights.size + 1)
+
   if @tonight() < first_meal_night { 0 } else { meals_per_night }
+}
+
+// The three ways that a game ends, worked out from the record of its nights.
+spec fn has_filled_the_store(nights: [Night]) -> Bool {
+  nights.sum(night => night.trips.sum(trip => trip.delivery())) >= 70
+}
+
+spec fn is_hunted_out(nights: [Night]) -> Bool {
+  nights.sum(night => night.trips.count(trip => trip.caught_at is not none)) >= 12
+}
+
+spec fn have_pups_gone_short(nights: [Night]) -> Bool {
+  any i, night in nights { night.meals < appetite_on(i + 1) }
 }
 
 // Returns none while the game goes on.
 pub fn Game.ending(self) -> Ending? {
-  claim if @nights.size >= winter_nights { result is not none }
+  claim (result?.winner == :lemmings) == has_filled_the_store(@nights)
+  claim (result?.winner == :owl)
+    == (not has_filled_the_store(@nights)
+      and (is_hunted_out(@nights) or have_pups_gone_short(@nights)))
+
+  // The reason that it gives is true.
+  claim (result == :store_filled) == has_filled_the_store(@nights)
+  claim if result == :hunted_out { is_hunted_out(@nights) }
+  claim if result == :pups_hungry { have_pups_gone_short(@nights) }
+
+  claim if @nights.size >= 12 { result is not none }
   claim if result == :store_filled { @store >= winter_food - @nights.sum(night => night.meals) }
 
+  proof a_short_meal_shows_in_the_total(@nights)
   if @deliveries() >= winter_food { return :store_filled }
   if @catches() >= catches_to_win { return :hunted_out }
   if @meals() < meals_through(@nights.size) { return :pups_hungry }
@@ -137,7 +171,13 @@ pub fn Game.play_night(edit self, routes: [Route], pounces: [Crossing]) {
     @nights.last() is some(night)
       and @nights == old @nights + [night]
       and records_moves(night, old @field, routes, pounces)
-      and night.meals == min((old self).meals_due(), old @store + night.deliveries())
+      and night.meals
+        == min(appetite_on(@nights.size), old @store + night.trips.sum(trip => trip.delivery()))
+  }
+
+  // The pups never go short while there's food in the store.
+  claim if succeeds and @store > 0 {
+    have_pups_gone_short(@nights) == have_pups_gone_short(old @nights)
   }
 
   // A patch loses one load for each forager that gets home from it, and never two in a night.
@@ -156,6 +196,12 @@ pub fn Game.play_night(edit self, routes: [Route], pounces: [Crossing]) {
   trips = routes.map(route => moves.walk(@field, route, pounces))
   prove trips.sum(trip => trip.delivery())
     == moves.haul(@field, routes, pounces.first() else grid.nest, pounces.last() else grid.nest)
+
+  // Without this, the proof that no patch loses two loads is slow, and easily lost.
+  prove every site: Crossing { loads_taken(trips, site) <= 1 } by {
+    a_patch_gives_one_load(trips, site)
+  }
+
   for i, trip in trips {
     invariant @field.has_only_patches_of(old @field)
     invariant every site: Crossing {

@@ -1,5 +1,5 @@
 import ./field { BadStretch, Food }
-import ./helpers { at, line, places, small_field }
+import ./helpers { at, line, no_certain_win, places, small_field }
 import ./moves { BadPounces, BadRoutes }
 
 fn three_routes() -> List<Route> { [line("e3 e1"), line("e3 a3"), line("e3 f5 i5")] }
@@ -56,4 +56,21 @@ test "the first side to its goal wins, and a tie goes to the lemmings" {
   expect game_after(loads, 0).ending() == :store_filled
   expect game_after(loads - 1, catches_to_win).ending() == :hunted_out
   expect game_after(loads, catches_to_win).ending() == :store_filled
+}
+
+test "pups who eat the very last of the store haven't gone short" {
+  var game = Game.new(small_field())
+  for _ in 0..2 { game.play_night([], []) }
+  game.play_night([line("e3 f5 i5")], [])
+  expect (game.meals(), game.store) == (7, 0) and game.ending() is none
+}
+
+test "at 69 food, the twelfth night decides the game" {
+  var game = no_certain_win()
+  while game.tonight() < 12 { game.play_night([], []) }
+  expect game.store == 6 and game.ending() is none
+
+  (pounces, ending) = each(("e2", Ending.store_filled), ("c3", Ending.pups_hungry))
+  game.play_night([line("e3 b3")], places(pounces))
+  expect game.ending() == ending
 }

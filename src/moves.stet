@@ -48,6 +48,13 @@ pub fn destination(route: Route) -> Crossing { route[route.size - 1] }
 
 pub fn Trip.delivery(self) -> Int {
   claim result == if @caught_at is not none { 0 } else { @food.load }
+  claim if @caught_at is none {
+    result == match @food {
+      :moss => 4
+      :sedge => 5
+      :berries => 7
+    }
+  }
 
   if @caught_at is none { @food.load } else { 0 }
 }
