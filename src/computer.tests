@@ -1,4 +1,4 @@
-import ./helpers { at, late_game, line, no_certain_win, places, small_field }
+import ./helpers { at, full_field, late_game, line, no_certain_win, places, small_field }
 import ./tundra
 
 fn self_play(seed: Int) -> Game {
@@ -48,13 +48,7 @@ test "a route that's been used is watched more" {
 }
 
 test "it can plan for a field with every tunnel dug" {
-  var rng = random.new(1)
-  var ground = tundra.new_field(edit rng)
-  for from in grid.crossings() {
-    for to in from.neighbors() { ground.dig([from, to]) }
-  }
-
-  var state = Game.new(ground)
+  var state = Game.new(full_field()), rng = random.new(1)
   expect choose_stretch(state, edit rng) is none
   state.play_night(choose_routes(state, edit rng).move, choose_pounces(state, edit rng).move)
 }

@@ -31,6 +31,24 @@ test "the owl's slips are explained, and cost no turn" with scenarios {
   })
 }
 
+test "the seed, which would give away every draw, is printed only at the end" with scenarios {
+  with_game(() => {
+    played = transcript("{each("owl", "lemmings")} --seed 987654", "map\nhelp\npass\n".repeat(12))
+    expect played.count("987654") == 1 and played.ends_with("--seed 987654.\n")
+  })
+}
+
+test "with no seed given, games differ, and the printed seed replays each" with scenarios {
+  with_game(() => {
+    games = List.filled_by(3, _ => transcript("lemmings", "pass\npass"))
+    expect Set.of(games).size > 1
+    for played in games {
+      (_, some(seed)) = played.trim_suffix(".\n").cut_last(' ') else panic("the seed comes last")
+      expect transcript("lemmings --seed {seed}", "pass\npass") == played
+    }
+  })
+}
+
 test "the game stops when its input does" with scenarios {
   with_game(() => { expect transcript("", "").contains("You leave the tundra.") })
 }

@@ -49,6 +49,7 @@ fn ask(question: Str, state: Game, side: Side) -> Command {
 }
 
 pub fn ask_pounces(state: Game) -> List<Crossing> {
+  Console.print("The lemmings have chosen their routes.")
   loop {
     match ask("Where will you strike? (pounce CROSSING CROSSING, or pass)", state, :owl) {
       :pounce(pounces) => {
@@ -83,6 +84,8 @@ fn plan_routes(state: Game, stops_by_forager: [List<Crossing>]) -> List<Route> {
 
 // The program fills in the way between a player's stops, so it shows the routes before they go.
 pub fn ask_routes(state: Game) -> List<Route> {
+  Console.print("The owl has chosen where to strike.")
+  Console.print(report.food_in_reach(state))
   var planned: List<Route>? = none
   loop {
     question = if planned is none {

@@ -17,6 +17,18 @@ fn night_as_owl(edit state: Game, edit rng: Rng) {
 
   claim never uses Stdin except [player.ask_pounces]
 
+  // Between the draw and the night, only `ask_pounces` prints, and it's given just the game as it
+  // was before the draw.
+  claim before player.ask_pounces(shown) {
+    last computer.choose_routes(seen, _) returned _
+      and identical(seen, shown)
+      and after computer.choose_routes returned _ { Console.print never called }
+  }
+
+  claim before Game.play_night {
+    after player.ask_pounces returned _ { Console.print never called }
+  }
+
   // If tonight's dig leaves a certain win, the routes that get played are one.
   claim before Game.play_night(dug, routes, _) { not dug.passes_up_a_win(routes) }
 
@@ -25,13 +37,12 @@ fn night_as_owl(edit state: Game, edit rng: Rng) {
     Console.print("You hear digging along {report.names(stretch, "-")}.")
   }
 
+  Console.print(report.maps(state, :owl))
   choice = computer.choose_routes(state, edit rng)
   walked = choice.plan.map(routes => {
     routes.flat_map(route => route.filter(crossing => not state.field.is_sheltered(crossing)))
   })
 
-  Console.print(report.maps(state, :owl))
-  Console.print("The lemmings have chosen their routes.")
   pounces = player.ask_pounces(state)
   state.play_night(choice.move, pounces) catch _ { panic("both moves are legal") }
 
@@ -42,12 +53,25 @@ fn night_as_owl(edit state: Game, edit rng: Rng) {
 fn night_as_lemmings(edit state: Game, edit rng: Rng) {
   // The pounces are drawn once, before the player is asked, and are the ones that get played.
   claim before player.ask_routes { computer.choose_pounces returned _ }
+  claim before player.ask_stretch { computer.choose_pounces never called }
   claim computer.choose_pounces.calls.size <= 1
   claim before Game.play_night(_, _, pounces) {
     last computer.choose_pounces returned drawn and drawn.move == pounces
   }
 
   claim never uses Stdin except [player.ask_stretch, player.ask_routes]
+
+  // Between the draw and the night, only `ask_routes` prints, and it's given just the game as it
+  // was before the draw.
+  claim before player.ask_routes(shown) {
+    last computer.choose_pounces(seen, _) returned _
+      and identical(seen, shown)
+      and after computer.choose_pounces returned _ { Console.print never called }
+  }
+
+  claim before Game.play_night {
+    after player.ask_routes returned _ { Console.print never called }
+  }
 
   Console.print(report.maps(state, :lemmings))
   if player.ask_stretch(state) is some(stretch) {
@@ -56,8 +80,6 @@ fn night_as_lemmings(edit state: Game, edit rng: Rng) {
   }
 
   choice = computer.choose_pounces(state, edit rng)
-  Console.print("The owl has chosen where to strike.")
-  Console.print(report.food_in_reach(state))
   routes = player.ask_routes(state)
   state.play_night(routes, choice.move) catch _ { panic("both moves are legal") }
 
@@ -66,6 +88,13 @@ fn night_as_lemmings(edit state: Game, edit rng: Rng) {
 }
 
 pub fn play(side: Side, seed: Int) {
+  // There's no way round the claims on a night: to draw a move, to read one or to print.
+  claim never uses computer.choose_routes except [night_as_owl]
+  claim never uses computer.choose_pounces except [night_as_lemmings]
+  claim never uses Stdin except [night_as_owl, night_as_lemmings]
+  claim never uses Stdout except [Console.print]
+  claim never uses Log
+
   var rng = random.new(seed)
   var state = Game.new(tundra.new_field(edit rng))
   Console.print(help.text(side))
