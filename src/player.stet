@@ -14,6 +14,10 @@ pub data Quit {}
 
 // Skips blank lines.
 fn read_line() -> Text {
+  claim if succeeds {
+    last io.read_stdin_line returned some(typed) and result == typed.utf8_lossy()
+  }
+
   loop {
     line = (io.read_stdin_line(system.no_limit) else fail Quit {}).utf8_lossy()
     if not line.is_blank() { return line }
@@ -31,6 +35,10 @@ pub fn ask_side() -> Side {
 
 // Returns the next command that's a move, and deals with the others here.
 fn ask(question: Str, state: Game, side: Side) -> Command {
+  claim if succeeds {
+    last read_line returned line and commands.parse(line) returns typed and typed == result
+  }
+
   loop {
     Console.print("> {question}")
     line = read_line()
@@ -49,6 +57,23 @@ fn ask(question: Str, state: Game, side: Side) -> Command {
 }
 
 pub fn ask_pounces(state: Game) -> List<Crossing> {
+  claim if succeeds { moves.are_legal_pounces(state.field, result) }
+  claim if succeeds {
+    last ask returned typed and match typed {
+      :pounce(pounces) => result == pounces
+      :pass => result.is_empty()
+      else => false
+    }
+  }
+
+  // A legal move is never met with another question.
+  claim before ask {
+    every ask returned typed {
+      typed is not :pass
+        and not (typed is :pounce(pounces) and moves.are_legal_pounces(state.field, pounces))
+    }
+  }
+
   Console.print("The lemmings have chosen their routes.")
   loop {
     match ask("Where will you strike? (pounce CROSSING CROSSING, or pass)", state, :owl) {
@@ -63,6 +88,15 @@ pub fn ask_pounces(state: Game) -> List<Crossing> {
 }
 
 pub fn ask_stretch(state: Game) -> List<Crossing>? {
+  claim if succeeds and result is some(stretch) { state.field.is_legal_stretch(stretch) }
+  claim if succeeds {
+    last ask returned typed and match typed {
+      :dig(corners) => result == grid.line_through(corners)
+      :pass => result is none
+      else => false
+    }
+  }
+
   loop {
     match ask("Where will you dig? (dig FROM TO, or pass)", state, :lemmings) {
       :dig(corners) => {
@@ -77,6 +111,12 @@ pub fn ask_stretch(state: Game) -> List<Crossing>? {
 }
 
 fn plan_routes(state: Game, stops_by_forager: [List<Crossing>]) -> List<Route> {
+  claim if succeeds {
+    result.size == stops_by_forager.size and every i, stops in stops_by_forager {
+      routing.route_through(state.field, stops) returns route and route == result[i]
+    }
+  }
+
   routes = stops_by_forager.map(stops => routing.route_through(state.field, stops))
   if moves.routes_fault(state.field, routes) is some(fault) { fail fault }
   routes
@@ -84,10 +124,28 @@ fn plan_routes(state: Game, stops_by_forager: [List<Crossing>]) -> List<Route> {
 
 // The program fills in the way between a player's stops, so it shows the routes before they go.
 pub fn ask_routes(state: Game) -> List<Route> {
+  claim if succeeds { moves.are_legal_routes(state.field, result) }
+
+  // Each `send` is planned, and `go` sends the latest plan, unless that was refused.
+  claim before plan_routes(_, stops) { last ask returned :send(typed) and typed == stops }
+  claim before ask {
+    after ask returned :send(_) { plan_routes called }
+  }
+
+  claim if succeeds {
+    last ask returned typed and match typed {
+      :go => last plan_routes returned routes and result == routes
+      :pass => result.is_empty()
+      else => false
+    }
+  }
+
   Console.print("The owl has chosen where to strike.")
   Console.print(report.food_in_reach(state))
   var planned: List<Route>? = none
   loop {
+    invariant if planned is some(routes) { last plan_routes returned latest and latest == routes }
+
     question = if planned is none {
       "Where will you forage? (send PATCH, PATCH, PATCH, or pass)"
     } else {

@@ -29,6 +29,11 @@ fn night_as_owl(edit state: Game, edit rng: Rng) {
     after player.ask_pounces returned _ { Console.print never called }
   }
 
+  // The player's move is the one that gets played.
+  claim before Game.play_night(_, _, pounces) {
+    last player.ask_pounces returned typed and typed == pounces
+  }
+
   // If tonight's dig leaves a certain win, the routes that get played are one.
   claim before Game.play_night(dug, routes, _) { not dug.passes_up_a_win(routes) }
 
@@ -71,6 +76,17 @@ fn night_as_lemmings(edit state: Game, edit rng: Rng) {
 
   claim before Game.play_night {
     after player.ask_routes returned _ { Console.print never called }
+  }
+
+  // The player's moves are the ones that get played.
+  claim before Game.dig(_, stretch) {
+    last player.ask_stretch returned some(typed) and typed == stretch
+  }
+
+  claim before Game.play_night(_, routes, _) {
+    last player.ask_routes returned typed
+      and typed == routes
+      and (last player.ask_stretch returned none or Game.dig returned _)
   }
 
   Console.print(report.maps(state, :lemmings))
