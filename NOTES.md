@@ -4,6 +4,9 @@
 - **Must the computer dig for a certain win?** Taken as no: a win counts as certain after the dig that
   it made. It judges a hundred stretches by what they promise, and may miss one that would make a win
   certain.
+- **Should a route look ahead?** Taken as no: the way to each stop is fixed before the next is sought.
+  So `send c1 a3` is refused if the way to c1 blocks a3, even where another way to c1 is just as short.
+  The player can add a stop, and any route can be typed in full.
 
 ## Rules that must always hold
 1. A forager is caught only where its route meets a pounce, and there it never gets away.

@@ -9,6 +9,18 @@ expect parse("send e3-e2-e1, c3 a3,i5")
 expect ["go", "pass", "map", "help", "?", "quit"].map(word => parse(word))
   == [:go, :pass, :map, :help, :help, :quit]
 
+type Stops = List<Crossing> where it.size >= 1
+type Foragers = List<Stops> where it.size >= 1
+
+test "a move reads back with all of its crossings, in order" (foragers: Foragers) {
+  for separator in [" ", "-", " \t "] {
+    typed = foragers.map(stops => stops.map(stop => "{stop}").join(separator))
+    expect parse("dig {typed[0]}") == :dig(foragers[0])
+    expect parse("pounce {typed[0]}".upper_ascii()) == :pounce(foragers[0])
+    expect parse("send {typed.join(",")}") == :send(foragers.map(stops => copy stops[..]))
+  }
+}
+
 test "a slip is refused, and never read as some other move" {
   expect parse(each("", "fly", "c3", "pass c3", "go e1")) fails :unknown
   expect parse(each("dig", "send", "send a1,,b2", "pounce -")) fails :no_crossings

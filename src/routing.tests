@@ -47,3 +47,61 @@ test "every way to food has a sensible trail that's as safe" (
     })
   }
 }
+
+test "a route that's typed in full is taken just as it's typed" (corners: [Crossing; 4]) {
+  var field = small_field()
+  field.dig(grid.line_through(corners))
+  for walk in all_walks(field, [nest]) { expect route_through(field, walk) == walk }
+}
+
+test "a route to one stop is as short as any, and is refused only if there's none" (
+  corners: [Crossing; 4],
+  pounce: Crossing,
+) {
+  var field = small_field()
+  field.dig(grid.line_through(corners))
+  if not field.is_sheltered(pounce) { field.end_night([pounce]) }
+
+  walks = all_walks(field, [nest])
+  for stop in grid.crossings() {
+    ways = walks.filter(walk => walk.last() == stop)
+    if ways.is_empty() {
+      expect route_through(field, [stop]) fails NoWay { .. }
+    } else {
+      route = route_through(field, [stop])
+      expect ways.has(route) and ways.all(way => way.size >= route.size)
+    }
+  }
+}
+
+test "a route takes the shortest way to each stop in turn, and never visits a crossing twice" {
+  var field = small_field()
+  field.dig(line("c3 c1 g1 g5"))
+  walks = all_walks(field, [nest])
+  dug = field.reachable().keys().filter(crossing => crossing != nest)
+  for first in dug {
+    for last in dug.filter(crossing => crossing != first) {
+      // No rule says which of two equally short ways is taken, so this starts from the one that is.
+      leg = shortest_way(field, nest, first, next => next != last)
+      legs = walks.filter(walk => walk.last() == first and not walk.has(last))
+      expect leg?.size == legs.map(way => way.size).min()
+
+      ways = walks.filter(
+        walk => leg is some(start) and walk.first_items(start.size) == start and walk.last() == last
+      )
+      if ways.is_empty() {
+        expect route_through(field, [first, last]) fails NoWay { .. }
+      } else {
+        route = route_through(field, [first, last])
+        expect ways.has(route) and ways.all(way => way.size >= route.size)
+      }
+    }
+  }
+}
+
+test "the way to a stop may block the next, and one more stop then sends it round" {
+  var field = small_field()
+  field.dig(line("c3 c1 e1"))
+  expect route_through(field, places(each("c1 a3", "c2 a3"))) fails NoWay { .. }
+  expect route_through(field, places("e1 c1 a3")) == line("e3 e1 c1 c3 a3")
+}
