@@ -126,6 +126,7 @@ pub spec fn Game.passes_up_a_win(self, routes: [Route]) -> Bool {
 
 pub fn Game.dig(edit self, stretch: [Crossing]) {
   require not @has_dug
+  proved require not @has_dug
   claim if fails { identical(self, old self) }
   claim succeeds == (old @field).is_legal_stretch(stretch)
   claim identical(@field.patches, old @field.patches) and @nights == old @nights
@@ -156,6 +157,7 @@ pub fn Game.play_night(edit self, routes: [Route], pounces: [Crossing]) {
   claim succeeds
     == (moves.are_legal_routes(old @field, routes) and moves.are_legal_pounces(old @field, pounces))
   claim identical(@field.tunnels, old @field.tunnels)
+  claim if succeeds { not @has_dug }
   claim if succeeds { @field.has_collapses_after(old @field, pounces) }
   claim if succeeds and (old self).is_certain_win(routes) { @ending() == :store_filled }
   claim if succeeds {

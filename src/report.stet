@@ -24,6 +24,8 @@ pub fn dusk(state: Game) -> Text {
   "\n══ Night {state.tonight()} of {game.winter_nights} ══ {pups}"
 }
 
+pub fn digging(stretch: [Crossing]) -> Text { "You hear digging along {names(stretch, "-")}." }
+
 // The field, and beside it, on how many nights the player has used each crossing.
 pub fn maps(state: Game, player: Side) -> Text {
   found = habits.of(state, player)

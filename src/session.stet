@@ -8,6 +8,11 @@ import ./report
 import ./tundra
 
 fn night_as_owl(edit state: Game, edit rng: Rng) {
+  proved require not state.has_dug
+  claim if succeeds {
+    not state.has_dug and state.nights.size == old state.nights.size + 1
+  }
+
   // The routes are drawn once, before the player is asked, and are the ones that get played.
   claim before player.ask_pounces { computer.choose_routes returned _ }
   claim computer.choose_routes.calls.size <= 1
@@ -34,12 +39,18 @@ fn night_as_owl(edit state: Game, edit rng: Rng) {
     last player.ask_pounces returned typed and typed == pounces
   }
 
+  // The player hears of tonight's dig before they're asked.
+  claim before Game.dig { player.ask_pounces never called }
+  claim before player.ask_pounces {
+    every Game.dig(_, stretch) returned _ { Console.print(report.digging(stretch)) called }
+  }
+
   // If tonight's dig leaves a certain win, the routes that get played are one.
   claim before Game.play_night(dug, routes, _) { not dug.passes_up_a_win(routes) }
 
   if computer.choose_stretch(state, edit rng) is some(stretch) {
     state.dig(stretch) catch _ { panic("the computer digs only legal stretches") }
-    Console.print("You hear digging along {report.names(stretch, "-")}.")
+    Console.print(report.digging(stretch))
   }
 
   Console.print(report.maps(state, :owl))
@@ -56,6 +67,11 @@ fn night_as_owl(edit state: Game, edit rng: Rng) {
 }
 
 fn night_as_lemmings(edit state: Game, edit rng: Rng) {
+  proved require not state.has_dug
+  claim if succeeds {
+    not state.has_dug and state.nights.size == old state.nights.size + 1
+  }
+
   // The pounces are drawn once, before the player is asked, and are the ones that get played.
   claim before player.ask_routes { computer.choose_pounces returned _ }
   claim before player.ask_stretch { computer.choose_pounces never called }
@@ -89,6 +105,9 @@ fn night_as_lemmings(edit state: Game, edit rng: Rng) {
       and (last player.ask_stretch returned none or Game.dig returned _)
   }
 
+  // The owl gets to see tonight's dig.
+  claim before Game.dig { computer.choose_pounces never called }
+
   Console.print(report.maps(state, :lemmings))
   if player.ask_stretch(state) is some(stretch) {
     state.dig(stretch) catch _ { panic("the player is asked until the stretch is legal") }
@@ -104,17 +123,32 @@ fn night_as_lemmings(edit state: Game, edit rng: Rng) {
 }
 
 pub fn play(side: Side, seed: Int) {
-  // There's no way round the claims on a night: to draw a move, to read one or to print.
+  // There's no way round the claims on a night: to draw, read or play a move, or to print.
   claim never uses computer.choose_routes except [night_as_owl]
   claim never uses computer.choose_pounces except [night_as_lemmings]
   claim never uses Stdin except [night_as_owl, night_as_lemmings]
+  claim never uses Game.dig except [night_as_owl, night_as_lemmings]
+  claim never uses Game.play_night except [night_as_owl, night_as_lemmings]
   claim never uses Stdout except [Console.print]
   claim never uses Log
+
+  // The game goes on just until the rules name a winner, and that's the verdict that it gives.
+  claim before night_as_owl(state, _) { side is :owl and state.ending() is none }
+  claim before night_as_lemmings(state, _) { side is :lemmings and state.ending() is none }
+  claim if succeeds { report.verdict called }
+  claim before report.verdict(ending, told) {
+    told == side and match side {
+      :owl => last night_as_owl(state, _) returned _ and state.ending() == ending
+      :lemmings => last night_as_lemmings(state, _) returned _ and state.ending() == ending
+    }
+  }
 
   var rng = random.new(seed)
   var state = Game.new(tundra.new_field(edit rng))
   Console.print(help.text(side))
   loop {
+    invariant not state.has_dug and state.ending() is none
+
     Console.print(report.dusk(state))
     match side {
       :lemmings => night_as_lemmings(edit state, edit rng)
