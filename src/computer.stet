@@ -37,6 +37,8 @@ fn stakes(state: Game) -> Stakes {
 }
 
 pub fn choose_pounces(state: Game, edit rng: Rng) -> Choice<List<Crossing>> {
+  claim result.plan.has(result.move)
+
   var planner = Planner.new(state.field, stakes(state), edit rng)
   var plan = planner.plan(planning_rounds).pounces
   for night in state.nights {

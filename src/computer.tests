@@ -1,4 +1,4 @@
-import ./helpers { at, full_field, late_game, line, no_certain_win, places, small_field }
+import ./helpers { at, late_game, line, no_certain_win, places, small_field }
 import ./tundra
 
 fn self_play(seed: Int) -> Game {
@@ -39,6 +39,14 @@ test "the same position gets different ambushes" {
   expect Set.of(List.filled_by(20, _ => choose_pounces(state, edit rng).move)).size >= 3
 }
 
+test "a move is drawn as often as it's in the plan" {
+  var rng = random.new(1)
+  drawn = List.filled_by(10_000, _ => draw<Int>([1, 2, 2, 3, 3, 3, 4, 4, 4, 4], edit rng).move)
+  for move in 1..=4 {
+    expect (drawn.count(other => other == move) - 1000 * move).abs() < 200
+  }
+}
+
 test "a route that's been used is watched more" {
   var used = Game.new(small_field()), unused = Game.new(small_field()), rng = random.new(1)
   used.play_night([line("e3 e1")], [])
@@ -48,7 +56,13 @@ test "a route that's been used is watched more" {
 }
 
 test "it can plan for a field with every tunnel dug" {
-  var state = Game.new(full_field()), rng = random.new(1)
+  var rng = random.new(1)
+  var ground = tundra.new_field(edit rng)
+  for from in grid.crossings() {
+    for to in from.neighbors() { ground.dig([from, to]) }
+  }
+
+  var state = Game.new(ground)
   expect choose_stretch(state, edit rng) is none
   state.play_night(choose_routes(state, edit rng).move, choose_pounces(state, edit rng).move)
 }

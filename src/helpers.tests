@@ -1,10 +1,8 @@
 // Lets tests name crossings as a player does, and gives them positions to play from.
-import random
 import ./field { Field, Food, Patch }
 import ./game { Game }
 import ./grid { Crossing }
 import ./moves { Route }
-import ./tundra
 
 pub fn at(name: Str) -> Crossing { Crossing.named(name) else panic("not a crossing") }
 
@@ -26,17 +24,6 @@ pub fn small_field() -> Field {
   ]))
   for corners in ["e3 e1", "e3 a3", "e3 f5 i5"] { field.dig(line(corners)) }
   field
-}
-
-// Seed 1's field, with every tunnel dug.
-pub fn full_field() -> Field {
-  var rng = random.new(1)
-  var ground = tundra.new_field(edit rng)
-  for from in grid.crossings() {
-    for to in from.neighbors() { ground.dig([from, to]) }
-  }
-
-  ground
 }
 
 // A game whose lemmings have picked row 5 bare, for 61 food and `moss_loads` of moss. That leaves

@@ -95,6 +95,14 @@ pub spec fn is_exposed(field: Field, route: [Crossing], crossing: Crossing) -> B
   route.has(crossing) and not field.is_sheltered(crossing)
 }
 
+pub fn exposed_crossings(field: Field, routes: [Route]) -> List<Crossing> {
+  claim every crossing: Crossing {
+    result.has(crossing) == any route in routes { is_exposed(field, route, crossing) }
+  }
+
+  routes.flat_map(route => route.filter(crossing => not field.is_sheltered(crossing)))
+}
+
 pub spec fn load_of(field: Field, route: Route) -> Int {
   field.patches.get(route[route.size - 1])?.food.load else 0
 }

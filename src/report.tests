@@ -36,5 +36,8 @@ test "the second map shows the player's own habits" {
 
 expect odds("Odds", [places("a1 b2"), places("b2"), places("b2"), []]) == "Odds: b2 75%, a1 25%."
 expect odds("Odds", [places("")]) == "Odds: none."
+expect odds("Odds", [places("a1 a1"), []]) == "Odds: a1 50%."
+expect odds("Odds", [line("a1 f1")]).ends_with("e1 100%, f1 100%.")
+expect odds("Odds", [line("a1 g1")]).ends_with("e1 100%, f1 100%, …")
 expect verdict(:pups_hungry, :owl).ends_with("You win!")
 expect verdict(:store_filled, :owl).ends_with("You lose.")

@@ -6,6 +6,8 @@ import ./help
 import ./player
 import ./report
 import ./tundra
+import ./moves
+import ./grid { Crossing }
 
 fn night_as_owl(edit state: Game, edit rng: Rng) {
   proved require not state.has_dug
@@ -45,6 +47,18 @@ fn night_as_owl(edit state: Game, edit rng: Rng) {
     every Game.dig(_, stretch) returned _ { Console.print(report.digging(stretch)) called }
   }
 
+  // The odds are those of the plan that was drawn from, wherever it could have been struck tonight.
+  claim before report.odds(_, risks) {
+    last computer.choose_routes(seen, _) returned drawn
+      and risks.size == drawn.plan.size
+      and every i, routes in drawn.plan {
+        every crossing: Crossing {
+          risks[i].has(crossing)
+            == any route in routes { moves.is_exposed(seen.field, route, crossing) }
+        }
+      }
+  }
+
   // If tonight's dig leaves a certain win, the routes that get played are one.
   claim before Game.play_night(dug, routes, _) { not dug.passes_up_a_win(routes) }
 
@@ -55,10 +69,7 @@ fn night_as_owl(edit state: Game, edit rng: Rng) {
 
   Console.print(report.maps(state, :owl))
   choice = computer.choose_routes(state, edit rng)
-  walked = choice.plan.map(routes => {
-    routes.flat_map(route => route.filter(crossing => not state.field.is_sheltered(crossing)))
-  })
-
+  walked = choice.plan.map(routes => moves.exposed_crossings(state.field, routes))
   pounces = player.ask_pounces(state)
   state.play_night(choice.move, pounces) catch _ { panic("both moves are legal") }
 
@@ -107,6 +118,11 @@ fn night_as_lemmings(edit state: Game, edit rng: Rng) {
 
   // The owl gets to see tonight's dig.
   claim before Game.dig { computer.choose_pounces never called }
+
+  // The odds are those of the plan that was drawn from.
+  claim before report.odds(_, plan) {
+    last computer.choose_pounces returned drawn and drawn.plan == plan
+  }
 
   Console.print(report.maps(state, :lemmings))
   if player.ask_stretch(state) is some(stretch) {
