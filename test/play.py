@@ -2,7 +2,8 @@
 """Plays whole games against the built program, $PROGRAM, answering one prompt at a time.
 
 It checks the rules against what's printed: the routes against the map, the catches against the
-pounces, and the store against the loads that came home.
+pounces, and the store against the loads that came home. It also keeps a field of its own, which
+starts from the first map and changes only by the moves. Every later map has to match that.
 """
 import os
 import random
@@ -14,31 +15,58 @@ from concurrent.futures import ThreadPoolExecutor
 PROGRAM = os.environ["PROGRAM"]
 COLUMNS = "abcdefghi"
 LOADS = {"M": 4, "S": 5, "B": 7}
+DRIFT = {"d3": "▒", "e3": "N", "f3": "▒"}
+ENDINGS = ["the owl flies south", "Too few foragers are left", "Hunger drives the colony"]
+
+
+def steps(line):
+    return {frozenset(ends) for ends in zip(line, line[1:])}
+
+
+def reachable(open_tunnels):
+    reached = {"e3"}
+    while onward := {end for ends in open_tunnels if ends & reached for end in ends} - reached:
+        reached |= onward
+    return reached
+
+
+def read_chart(text):
+    """Returns the mark at each crossing of the last map, and all of its tunnels."""
+    rows = [row.ljust(40) for row in text.rsplit("Under the snow", 1)[1].split("\n")[2:12]]
+    marks, tunnels = {}, set()
+    for y in range(5):
+        for x, letter in enumerate(COLUMNS):
+            name, at = f"{letter}{y + 1}", 3 + 4 * x
+            marks[name] = rows[2 * y][at] + rows[2 * y][at + 1 : at + 4].rstrip("─ ")
+            if rows[2 * y][at + 3] == "─":
+                tunnels |= steps([name, f"{COLUMNS[x + 1]}{y + 1}"])
+            if rows[2 * y + 1][at] == "│":
+                tunnels |= steps([name, f"{letter}{y + 2}"])
+    return marks, tunnels
 
 
 def read_map(text):
     """Returns the symbol at each crossing of the last map, and its open tunnels."""
-    rows = [row.ljust(40) for row in text.rsplit("Under the snow", 1)[1].split("\n")[2:12]]
-    symbols, tunnels = {}, []
-    for y in range(5):
-        for x, letter in enumerate(COLUMNS):
-            name, at = f"{letter}{y + 1}", 3 + 4 * x
-            symbols[name] = rows[2 * y][at]
-            if rows[2 * y][at + 3] == "─":
-                tunnels.append({name, f"{COLUMNS[x + 1]}{y + 1}"})
-            if rows[2 * y + 1][at] == "│":
-                tunnels.append({name, f"{letter}{y + 2}"})
+    marks, tunnels = read_chart(text)
+    symbols = {name: mark[0] for name, mark in marks.items()}
     return symbols, [ends for ends in tunnels if all(symbols[end] not in "Xx" for end in ends)]
 
 
-def answer(prompt, text, rng):
+def answer(prompt, text, rng, is_keen):
     """Picks a move at random. Some are illegal, and the program then asks again."""
     symbols, _ = read_map(text)
     if "strike" in prompt:
         dug = [name for name, symbol in symbols.items() if symbol != "·"]
+        if rng.random() < 0.2:
+            return "pounce " + " ".join(rng.choices(list(symbols), k=rng.choice([1, 2, 3])))
+        # A random owl hardly ever makes 12 catches, so a keen one watches the drift's exits.
+        doors = [name for name in "c3 d2 d4 e2 e4 f2 f4 g3".split() if symbols[name] not in "·Xx"]
+        if is_keen and len(doors) >= 2:
+            return "pounce " + " ".join(rng.sample(doors, 2))
         return "pounce " + " ".join(rng.sample(dug, rng.choice([1, 2, 2])))
     if "dig" in prompt:
-        return f"dig {rng.choice(['d3', 'e3', 'f3'])} {rng.choice(list(symbols))}"
+        starts = symbols if rng.random() < 0.3 else DRIFT
+        return f"dig {rng.choice(list(starts))} {rng.choice(list(symbols))}"
     if "forage" in prompt:
         patches = re.findall(r"(\w\d) \(", text.rsplit("Food in reach", 1)[1])
         return "send " + ", ".join(rng.sample(patches, min(3, len(patches)))) if patches else "pass"
@@ -46,6 +74,7 @@ def answer(prompt, text, rng):
 
 
 def play(side, seed):
+    """Returns all that was printed, with each line that was typed after a "< "."""
     rng, text = random.Random(seed), ""
     with subprocess.Popen(
         [PROGRAM, side, "--seed", str(seed)],
@@ -54,7 +83,9 @@ def play(side, seed):
         for line in game.stdout:
             text += line
             if line.startswith("> "):
-                print(answer(line, text, rng), file=game.stdin, flush=True)
+                typed = answer(line, text, rng, is_keen=seed >= 20)
+                text += f"< {typed}\n"
+                print(typed, file=game.stdin, flush=True)
     assert game.returncode == 0
     return text
 
@@ -84,14 +115,135 @@ def audit(side, text):
         is_over = delivered >= 70 or caught >= 12 or eaten < 7 * (night - 2)
         assert is_over == (night == len(parts) - 1)
     assert ("You win!" if (delivered >= 70) == (side == "lemmings") else "You lose.") in text
+    assert ENDINGS[0 if delivered >= 70 else 1 if caught >= 12 else 2] in parts[-1]
+
+
+def line_between(start, end):
+    """Runs along the row first."""
+    def span(a, b):
+        way = 1 if a <= b else -1
+        return [chr(code) for code in range(ord(a), ord(b) + way, way)]
+
+    along_row = [column + start[1] for column in span(start[0], end[0])]
+    return along_row + [end[0] + row for row in span(start[1], end[1])[1:]]
+
+
+class Winter:
+    """The field as the rules say it should be."""
+
+    def __init__(self, seed):
+        # Only the lemmings see a map before the first dig.
+        start = subprocess.run(
+            [PROGRAM, "lemmings", "--seed", str(seed)], input=b"", capture_output=True, check=True
+        )
+        marks, self.tunnels = read_chart(start.stdout.decode())
+        self.food = {name: mark[0] for name, mark in marks.items() if mark[0] in LOADS}
+        assert sorted(self.food.values()) == list("BBBMMMSSS")
+        self.loads = dict.fromkeys(self.food, 3)
+        self.collapses = {}
+        self.nights = []
+
+    def open_tunnels(self):
+        return {ends for ends in self.tunnels if ends.isdisjoint(self.collapses)}
+
+    def is_sheltered(self, name):
+        return name in DRIFT or name in self.loads
+
+    def may_dig(self, line):
+        opened = self.open_tunnels()
+        is_in_reach = not reachable(opened).isdisjoint(line)
+        return len(line) - 1 <= 6 and is_in_reach and not steps(line) <= opened
+
+    def may_pounce(self, names):
+        targets = set().union(*self.tunnels).difference(DRIFT, self.loads, self.collapses)
+        return len(set(names)) == len(names) <= 2 and set(names) <= targets
+
+    def dig(self, line):
+        assert self.may_dig(line), line
+        self.tunnels |= steps(line)
+        self.collapses = {name: mark for name, mark in self.collapses.items() if name not in line}
+
+    def play_night(self, routes, pounces):
+        assert self.may_pounce(pounces), pounces
+        assert len({route[-1] for route in routes}) == len(routes) <= 3, routes
+        for route in routes:
+            if set(route).isdisjoint(pounces):
+                self.loads[route[-1]] -= 1
+        self.loads = {name: left for name, left in self.loads.items() if left > 0}
+        older = {name: "x" for name, mark in self.collapses.items() if mark == "X"}
+        self.collapses = older | dict.fromkeys(pounces, "X")
+        self.nights.append((routes, pounces))
+
+    def marks(self):
+        patches = {name: f"{self.food[name]}{left}" for name, left in self.loads.items()}
+        return DRIFT | patches | self.collapses
+
+
+def check_chart(chart, marks, tunnels):
+    shown = {name: mark for name, mark in chart[0].items() if mark not in "·─│┌┐└┘├┤┬┴┼"}
+    assert shown == marks, shown.items() ^ marks.items()
+    assert chart[1] == tunnels, chart[1] ^ tunnels
+
+
+EVENTS = re.compile(
+    r"(?P<maps>Under the snow.*\n(?:.*\n){10})"
+    r"|You hear digging along (?P<heard>.*)\."
+    r"|^< (?P<typed>.*)(?=\n(?P<reply>.*))"
+    r"|Food in reach: (?P<food>.*)"
+    r"|── Dawn ──\n(?P<dawn>(?:.*\n)+?)Store:",
+    re.MULTILINE,
+)
+
+
+def follow(side, seed, text):
+    winter, typed_move = Winter(seed), None
+    for event in EVENTS.finditer(text):
+        if event["maps"]:
+            check_chart(read_chart(event["maps"]), winter.marks(), winter.tunnels)
+        elif event["heard"]:
+            winter.dig(event["heard"].split("-"))
+        elif event["food"]:
+            sites = reachable(winter.open_tunnels()) & winter.loads.keys()
+            expected = [f"{site} ({LOADS[winter.food[site]]})" for site in sorted(sites)]
+            assert sorted(event["food"].rstrip(".").split(", ")) == (expected or ["none"]), event[0]
+        elif event["typed"]:
+            verb, *names = event["typed"].replace(",", "").split()
+            if verb != "go":
+                typed_move = names
+            is_refused = event["reply"].endswith(".")
+            if verb == "dig":
+                line = line_between(*typed_move)
+                assert is_refused != winter.may_dig(line), event[0]
+                if not is_refused:
+                    winter.dig(line)
+            elif verb == "pounce":
+                assert is_refused != winter.may_pounce(typed_move), event[0]
+            else:
+                assert not is_refused, event[0]
+        else:
+            pounces = re.findall(r"[a-i]\d", event["dawn"].split("\n")[0])
+            routes = [route.split("-") for route in re.findall(r"\S+-\S+", event["dawn"])]
+            played = pounces if side == "owl" else [route[-1] for route in routes]
+            assert played == typed_move, event[0]
+            winter.play_night(routes, pounces)
+
+
+def check_whole_games(seed):
+    games = ""
+    for side in ["lemmings", "owl"]:
+        text = play(side, seed)
+        try:
+            audit(side, text)
+            follow(side, seed, text)
+        except AssertionError as error:
+            raise AssertionError(f"{side} --seed {seed}") from error
+        games += text
+    return games
 
 
 def loads_in_reach(text):
     symbols, open_tunnels = read_map(text)
-    reached = {"e3"}
-    while onward := {end for ends in open_tunnels if ends & reached for end in ends} - reached:
-        reached |= onward
-    return [LOADS[symbols[name]] for name in reached if symbols[name] in LOADS]
+    return [LOADS[symbols[name]] for name in reachable(open_tunnels) if symbols[name] in LOADS]
 
 
 def check_lemmings_go_for_the_win(seed):
@@ -117,10 +269,10 @@ def check_wild_input():
 
 
 signal.alarm(120)  # A prompt that's never flushed would otherwise hang the script.
-for seed in range(10):
-    for side in ["lemmings", "owl"]:
-        audit(side, play(side, seed))
 with ThreadPoolExecutor(4) as pool:
+    games = "".join(pool.map(check_whole_games, range(50)))
+    for ending in ENDINGS:
+        assert ending in games, ending
     list(pool.map(check_lemmings_go_for_the_win, range(400)))
 check_wild_input()
 assert subprocess.run([PROGRAM, "fox"], capture_output=True).returncode == 2
