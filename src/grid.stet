@@ -29,6 +29,9 @@ pub fn Crossing.named(name: Str) -> Crossing? {
 // Every crossing, in reading order.
 pub fn crossings() -> List<Crossing> {
   claim result.size == width * height and every i, crossing in result { crossing.index() == i }
+  claim every crossing: Crossing {
+    result[crossing.index()] == crossing and result.has(crossing)
+  }
 
   var all = List<Crossing>()
   for row in 0..height {

@@ -34,6 +34,16 @@ test "the second map shows the player's own habits" {
   expect not maps(state, :owl).contains("[")
 }
 
+test "a habit of ten nights keeps the second map in line" {
+  var state = Game.new(small_field())
+  for _ in 0..10 {
+    state.play_night([], places("c3"))
+    state.dig(line("d3 c3"))
+  }
+
+  expect maps(state, :owl).contains(" 3 S3──────[10]▒───N───▒   ·   ·   ·\n")
+}
+
 expect odds("Odds", [places("a1 b2"), places("b2"), places("b2"), []]) == "Odds: b2 75%, a1 25%."
 expect odds("Odds", [places("")]) == "Odds: none."
 expect odds("Odds", [places("a1 a1"), []]) == "Odds: a1 50%."

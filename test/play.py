@@ -10,6 +10,7 @@ import random
 import re
 import signal
 import subprocess
+from collections import Counter
 from concurrent.futures import ThreadPoolExecutor
 
 PROGRAM = os.environ["PROGRAM"]
@@ -30,9 +31,10 @@ def reachable(open_tunnels):
     return reached
 
 
-def read_chart(text):
+def read_chart(text, margin=0):
     """Returns the mark at each crossing of the last map, and all of its tunnels."""
-    rows = [row.ljust(40) for row in text.rsplit("Under the snow", 1)[1].split("\n")[2:12]]
+    lines = text.rsplit("Under the snow", 1)[1].split("\n")[2:12]
+    rows = [line[margin:].ljust(40) for line in lines]
     marks, tunnels = {}, set()
     for y in range(5):
         for x, letter in enumerate(COLUMNS):
@@ -178,6 +180,12 @@ class Winter:
         patches = {name: f"{self.food[name]}{left}" for name, left in self.loads.items()}
         return DRIFT | patches | self.collapses
 
+    def habits(self, side):
+        used = Counter()
+        for routes, pounces in self.nights:
+            used.update(pounces if side == "owl" else {name for way in routes for name in way[:-1]})
+        return {name: nights for name, nights in used.items() if not self.is_sheltered(name)}
+
 
 def check_chart(chart, marks, tunnels):
     shown = {name: mark for name, mark in chart[0].items() if mark not in "·─│┌┐└┘├┤┬┴┼"}
@@ -185,8 +193,24 @@ def check_chart(chart, marks, tunnels):
     assert chart[1] == tunnels, chart[1] ^ tunnels
 
 
+def check_maps(text, winter, side):
+    check_chart(read_chart(text), winter.marks(), winter.tunnels)
+
+    habits = winter.habits(side)
+    assert ("Your crossings" in text) == bool(habits), text
+    if habits:
+        counts = {name: f"[{nights}]" for name, nights in habits.items()}
+        check_chart(read_chart(text, margin=40), winter.marks() | counts, winter.tunnels)
+
+    # Ties are in reading order.
+    top = sorted(habits, key=lambda name: (-habits[name], name[::-1]))[:3]
+    total = len(winter.nights)
+    listed = [f"{name} ({habits[name]} of {total} nights)" for name in top if habits[name] > 1]
+    assert text.partition("Most predictable: ")[2] == ", ".join(listed), text
+
+
 EVENTS = re.compile(
-    r"(?P<maps>Under the snow.*\n(?:.*\n){10})"
+    r"(?P<maps>Under the snow.*\n(?:.*\n){10}(?:\nMost predictable.*)?)"
     r"|You hear digging along (?P<heard>.*)\."
     r"|^< (?P<typed>.*)(?=\n(?P<reply>.*))"
     r"|Food in reach: (?P<food>.*)"
@@ -199,7 +223,7 @@ def follow(side, seed, text):
     winter, typed_move = Winter(seed), None
     for event in EVENTS.finditer(text):
         if event["maps"]:
-            check_chart(read_chart(event["maps"]), winter.marks(), winter.tunnels)
+            check_maps(event["maps"], winter, side)
         elif event["heard"]:
             winter.dig(event["heard"].split("-"))
         elif event["food"]:
