@@ -18,6 +18,33 @@ test "against itself, it makes only legal moves, and each side wins its share" {
   expect 15 <= endings.count(ending => ending == :store_filled) <= 45
 }
 
+test "its moves are legal, whatever a player has dug and struck" (
+  corners: [Crossing; 4],
+  struck: [Crossing; 4],
+  seed: Int,
+) {
+  var ground = small_field(), rng = random.new(seed)
+  ground.dig(grid.line_through(corners))
+  var state = Game.new(ground)
+
+  // The moss is picked bare, so e1 gives no shelter. Each pounce lands as near its aim as it can.
+  for _ in 0..3 { state.play_night([line("e3 e1")], []) }
+  for aims in struck.chunks(2) {
+    open = grid.crossings().filter(crossing => moves.pounces_fault(state.field, [crossing]) is none)
+    pounces = aims.filter_map(aim => open.min_by(crossing => crossing.distance(aim)))
+    state.play_night([], Set.of(pounces).keys())
+  }
+
+  if choose_stretch(state, edit rng) is some(stretch) { expect state.dig(stretch) succeeds }
+  for routes in Set.of(choose_routes(state, edit rng).plan) {
+    expect moves.routes_fault(state.field, routes) is none
+  }
+
+  for pounces in Set.of(choose_pounces(state, edit rng).plan) {
+    expect moves.pounces_fault(state.field, pounces) is none
+  }
+}
+
 test "the lemmings dig their way back to food" {
   var state = Game.new(small_field()), rng = random.new(1)
   state.play_night([], places("c3 g5"))
