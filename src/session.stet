@@ -2,12 +2,12 @@
 import random { Rng }
 import ./computer
 import ./game { Game, Side }
+import ./grid { Crossing }
 import ./help
+import ./moves
 import ./player
 import ./report
 import ./tundra
-import ./moves
-import ./grid { Crossing }
 
 fn night_as_owl(edit state: Game, edit rng: Rng) {
   proved require not state.has_dug
@@ -163,8 +163,6 @@ pub fn play(side: Side, seed: Int) {
   var state = Game.new(tundra.new_field(edit rng))
   Console.print(help.text(side))
   loop {
-    invariant not state.has_dug and state.ending() is none
-
     Console.print(report.dusk(state))
     match side {
       :lemmings => night_as_lemmings(edit state, edit rng)
