@@ -13,6 +13,7 @@
 2. A forager walks only through open tunnels, from the nest to food.
 3. Stored food equals deliveries minus meals, and nobody eats food that isn't there.
 4. The computer picks its routes or ambushes before it learns mine, and doesn't change them after.
+   They stay unprinted until dawn, and the move that I typed is the one that's played.
 5. A pounce collapses its crossing, and never lands on the nest or other shelter.
 6. Tunnels come only from digging: one stretch a night, which the owl gets to see.
 7. Every game has a winner by the thaw.
@@ -22,6 +23,11 @@
 ## Other rules that a player would notice
 - A collapse lasts two nights, unless it's dug out sooner.
 - Each side learns the other's move at dawn. The odds shown are those of the plan that was drawn from.
+  They name its six likeliest unsheltered crossings, rounded down, and none that's under 1%.
+- The seed is printed only when the game is over.
+- The map of habits counts a crossing once a night, along the whole of a route, even past where its
+  forager was caught. It leaves out the route's own patch, and whatever is sheltered now. Up to three
+  crossings that were used more than once are named as the most predictable.
 - The store starts empty. The pups eat 7 a night from night 3 to night 12, after that night's
   deliveries. If there's less, they eat it all and the owl wins.
 - If both sides reach their goals on the same night, the lemmings win.

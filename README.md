@@ -56,21 +56,49 @@ computer's lemmings have routes that win wherever you pounce, those are their wh
 (src/endgame.stet), so the odds at dawn are 100%.
 
 ## What's proved
+The rules:
 - A forager is caught exactly when its route meets a pounce, and at a crossing that's in both.
-- Every route that's walked runs from the nest to food, through dug tunnels and no collapse.
+- The referee accepts a move exactly when it's legal:
+  - Up to three routes run from the nest to different patches, through dug tunnels and no collapse.
+  - Up to two pounces land on different dug crossings, and never on the nest, the drift, a patch or
+    a collapse.
+  - A stretch is an unbroken line of at most six steps. It opens something, and touches a crossing
+    that can be walked to from the nest.
 - The store equals deliveries minus meals, and is never negative. A forager that gets home delivers
   one load of its patch's food, and a caught one delivers nothing.
+- A patch loses one load for each delivery from it, and at most one a night. Nothing else changes it.
+- The pups eat 7 a night from the third night, or all that there is. They never go short while
+  there's food in the store.
+- Only a pounce collapses a crossing. That lasts two nights, unless a stretch digs it out.
+- There's at most one dig a night, which the owl learns of before it chooses. It opens its stretch
+  and adds no other tunnel, and the night adds none. No tunnel is ever lost.
+- The lemmings win exactly when they've delivered 70. Otherwise the owl wins exactly when it has 12
+  catches or the pups have gone short. The game stops then and no sooner, unless you leave, and
+  that's by the twelfth night.
+
+Fair play:
 - The computer draws its routes or pounces once, before it asks for yours, and plays what it drew.
+- From that draw until the night is played, only the code that asks for your move prints anything,
+  and it's given just the game as it was before the draw.
+- The dig, pounces or routes that are played for you are those of your command. `go` sends the
+  routes of your latest `send`, and never an earlier one's.
+- The odds at dawn are worked out from the plan that the move was drawn from.
+- The habits count just the nights on which a side used each unsheltered crossing, most used first.
 - The computer's lemmings never pass up a certain win. If, after their dig, any legal routes would
   reach 70 food wherever you pounced, every move in their plan does, and they win that night.
-- A pounce collapses its crossing, and never lands on the nest, the drift or a patch.
-- A dig adds only the tunnels of its stretch, which has at most six steps. The night adds no others.
-- The rules name a winner by the twelfth night.
 
-That nobody digs twice in a night, that the computer's moves are legal, and that no patch grows next
-to the drift, is checked at run time.
+## Where the proofs stop
+They don't rule out a crash or a hang. That the computer's moves are legal, and that a new field has
+room for its patches, none next to the drift and no collapse, is checked at run time.
 
-The rest is only tested: who wins otherwise, how long collapses and patches last, where a stretch
-may start, where the computer digs, how well it plays when no win is certain, reading commands, and
-all that's printed. test/play.py plays whole games against the built program, and checks the printed
-results against the printed maps.
+The rest is only tested:
+- Reading a line as a command, filling in the way between its corners or stops, and that a legal
+  `dig` or `send` isn't met with the same question again.
+- All that's printed, including the maps, the percentages in the odds and the words of the verdict,
+  and that the seed is kept back until the end.
+- That a move is drawn as often as its odds say.
+- How a field is laid out, where the computer digs, and how well it plays when no win is certain.
+
+test/play.py plays whole games against the built program. It follows the tunnels, collapses, loads
+and habits from the first map and the moves alone, and checks every later map, each night's results
+and which moves are refused.
