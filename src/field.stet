@@ -78,6 +78,8 @@ pub fn Field.is_open(self, from: Crossing, to: Crossing) -> Bool {
 
 // The owl can't strike through the drift, or through plants that are still standing.
 pub fn Field.is_sheltered(self, crossing: Crossing) -> Bool {
+  claim result == ((crossing.row == 2 and 3 <= crossing.column <= 5) or @patches.has(crossing))
+
   crossing.is_under_drift() or @patches.has(crossing)
 }
 

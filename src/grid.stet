@@ -121,10 +121,14 @@ pub fn Footprint.meets(self, other: Footprint) -> Bool {
 }
 
 pub fn Footprint.is_within(self, other: Footprint) -> Bool {
-  claim if result {
-    every crossing: Crossing {
-      if @has(crossing) { other.has(crossing) }
-    }
+  claim result == every crossing: Crossing {
+    if @has(crossing) { other.has(crossing) }
+  }
+
+  // The lowest bit that the other lacks names a crossing that's outside it.
+  spec lowest = Int((@bits & ~other.bits).trailing_zeros())
+  prove if (@bits & ~other.bits) != 0 {
+    Crossing.at(lowest % width, lowest / width) is some(own) and @has(own) and not other.has(own)
   }
 
   (@bits & ~other.bits) == 0
