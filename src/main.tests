@@ -84,6 +84,8 @@ table Slip   | input: Str                    | message: Str {
   same_patch | "pass\nsend d1, d1"           | "Only one forager"
   too_many   | "dig d3 a2\nsend a2,d1,e5,g4" | "only 3 foragers"
   stale_plan | "pass\nsend d1\nsend a2\ngo"  | "with send first"
+  typo       | "pass\nsend d1\nsend g44\ngo" | "with send first"
+  end_comma  | "pass\nsend d1\nsend g4,\ngo" | "with send first"
 }
 
 test "the lemmings' slips are explained, and cost no turn" with scenarios {
