@@ -30,6 +30,9 @@ fn parse_crossings(text: Str) -> List<Crossing> {
   spaced.words().map(name => Crossing.named(name) else fail BadCommand.not_a_crossing)
 }
 
+// The player meant the line as a plan for the foragers, whether or not the rest of it makes sense.
+pub spec fn is_send(line: Str) -> Bool { line.lower_ascii().words().list().first() == "send" }
+
 pub fn parse(line: Str) -> Command {
   tidy = line.lower_ascii().words().list().join(" ")
   match tidy.cut(' ') {

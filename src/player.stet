@@ -128,8 +128,8 @@ pub fn ask_routes(state: Game) -> List<Route> {
 
   // Each `send` is planned, and `go` sends the latest plan, unless that was refused.
   claim before plan_routes(_, stops) { last ask returned :send(typed) and typed == stops }
-  claim before ask {
-    after ask returned :send(_) { plan_routes called }
+  claim before read_line {
+    after read_line returned line { not commands.is_send(line) or plan_routes called }
   }
 
   claim if succeeds {
