@@ -43,5 +43,6 @@
   old tunnels count toward its six. Between corners that don't line up, it runs along the row first.
 - A route takes the shortest way to each stop in turn, and never visits a crossing twice.
 - The owl can strike only where there's a tunnel that hasn't already collapsed.
-- A refused command costs no turn. A refused plan for the foragers also drops the one before it.
+- A refused command costs no turn. A refused line whose first word is `send` also drops the plan before
+  it, whether it was illegal or mistyped. Any other refused line leaves that plan standing.
 - The end of the input quits the game. The exit code is 0 whoever wins.

@@ -3,7 +3,7 @@ import ./grid { Crossing }
 
 pub type Command =
   | dig(corners: List<Crossing>)
-  | send(stops_by_forager: List<List<Crossing>>)
+  | send(plan: Text)  // It's left for `parse_plan`, since even a mistyped plan drops the last one.
   | go
   | pounce(List<Crossing>)
   | pass
@@ -30,20 +30,26 @@ fn parse_crossings(text: Str) -> List<Crossing> {
   spaced.words().map(name => Crossing.named(name) else fail BadCommand.not_a_crossing)
 }
 
+// Returns each forager's stops.
+pub fn parse_plan(plan: Str) -> List<List<Crossing>> { plan.split(',').map(parse_crossings) }
+
 // The player meant the line as a plan for the foragers, whether or not the rest of it makes sense.
 pub spec fn is_send(line: Str) -> Bool { line.lower_ascii().words().list().first() == "send" }
 
 pub fn parse(line: Str) -> Command {
-  tidy = line.lower_ascii().words().list().join(" ")
-  match tidy.cut(' ') {
-    ("dig", rest) => :dig(parse_crossings(rest else ""))
-    ("send", rest) => :send((rest else "").split(',').map(parse_crossings))
-    ("pounce", rest) => :pounce(parse_crossings(rest else ""))
-    ("go", none) => :go
-    ("pass", none) => :pass
-    ("map", none) => :map
-    ("help" | "?", none) => :help
-    ("quit", none) => :quit
+  claim is_send(line) == (succeeds and result is :send(_))
+
+  lowered = line.lower_ascii()
+  words = lowered.words().list()
+  match words {
+    ["dig", ..] => :dig(parse_crossings(words[1..].join(" ")))
+    ["send", ..] => :send(words[1..].join(" "))
+    ["pounce", ..] => :pounce(parse_crossings(words[1..].join(" ")))
+    ["go"] => :go
+    ["pass"] => :pass
+    ["map"] => :map
+    ["help" | "?"] => :help
+    ["quit"] => :quit
     else => fail BadCommand.unknown
   }
 }

@@ -110,14 +110,16 @@ pub fn ask_stretch(state: Game) -> List<Crossing>? {
   }
 }
 
-fn plan_routes(state: Game, stops_by_forager: [List<Crossing>]) -> List<Route> {
+fn plan_routes(state: Game, plan: Str) -> List<Route> {
   claim if succeeds {
-    result.size == stops_by_forager.size and every i, stops in stops_by_forager {
-      routing.route_through(state.field, stops) returns route and route == result[i]
-    }
+    commands.parse_plan(plan) returns foragers
+      and result.size == foragers.size
+      and every i, stops in foragers {
+        routing.route_through(state.field, stops) returns route and route == result[i]
+      }
   }
 
-  routes = stops_by_forager.map(stops => routing.route_through(state.field, stops))
+  routes = commands.parse_plan(plan).map(stops => routing.route_through(state.field, stops))
   if moves.routes_fault(state.field, routes) is some(fault) { fail fault }
   routes
 }
@@ -127,7 +129,7 @@ pub fn ask_routes(state: Game) -> List<Route> {
   claim if succeeds { moves.are_legal_routes(state.field, result) }
 
   // Each `send` is planned, and `go` sends the latest plan, unless that was refused.
-  claim before plan_routes(_, stops) { last ask returned :send(typed) and typed == stops }
+  claim before plan_routes(_, plan) { last ask returned :send(typed) and typed == plan }
   claim before read_line {
     after read_line returned line { not commands.is_send(line) or plan_routes called }
   }
@@ -153,9 +155,9 @@ pub fn ask_routes(state: Game) -> List<Route> {
     }
 
     match ask(question, state, :lemmings) {
-      :send(stops_by_forager) => {
+      :send(plan) => {
         planned = none  // After a slip, `go` mustn't send routes that the player meant to replace.
-        routes = plan_routes(state, stops_by_forager) catch problem {
+        routes = plan_routes(state, plan) catch problem {
           Console.print("{problem}")
           continue
         }
