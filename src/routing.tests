@@ -99,9 +99,14 @@ test "a route takes the shortest way to each stop in turn, and never visits a cr
   }
 }
 
-test "the way to a stop may block the next, and one more stop then sends it round" {
+test "the way to a stop leaves a way to the next, even if it has to be longer" {
   var field = small_field()
   field.dig(line("c3 c1 e1"))
-  expect route_through(field, places(each("c1 a3", "c2 a3"))) fails NoWay { .. }
-  expect route_through(field, places("e1 c1 a3")) == line("e3 e1 c1 c3 a3")
+  stops = places(each("c1 a3", "c2 a3", "e1 c1 a3"))
+  expect route_through(field, stops) == line("e3 e1 c1 c3 a3")
+}
+
+test "a stop that's named twice running counts once" {
+  stops = places(each("e3 e3 e1", "e2 e2 e1", "e1 e1"))
+  expect route_through(small_field(), stops) == line("e3 e1")
 }
