@@ -74,28 +74,54 @@ test "a route to one stop is as short as any, and is refused only if there's non
   }
 }
 
+fn visits_in_order(walk: Route, stops: [Crossing]) -> Bool {
+  walk.last() == stops.last()
+    and stops.all(stop => walk.has(stop))
+    and stops.filter_map(stop => walk.find(stop)).is_sorted()
+}
+
+// The route is one of the walks that visit the stops. No rule says which of two equally short ways
+// is taken, so each leg is compared with those of the walks that began the same way.
+fn expect_best_route(field: Field, walks: [Route], stops: [Crossing]) {
+  var ways = walks.filter(walk => visits_in_order(walk, stops))
+  if ways.is_empty() {
+    expect route_through(field, stops) fails NoWay { .. }
+    return
+  }
+
+  route = route_through(field, stops)
+  expect ways.has(route)
+  for stop in stops {
+    steps = route.find(stop) else panic("it visits every stop")
+    expect ways.all(way => not way.first_items(steps).has(stop))
+    ways.retain(way => way.first_items(steps + 1) == route[..steps + 1])
+  }
+}
+
 test "a route takes the shortest way to each stop in turn, and never visits a crossing twice" {
   var field = small_field()
   field.dig(line("c3 c1 g1 g5"))
   walks = all_walks(field, [nest])
-  dug = field.reachable().keys().filter(crossing => crossing != nest)
-  for first in dug {
-    for last in dug.filter(crossing => crossing != first) {
-      // No rule says which of two equally short ways is taken, so this starts from the one that is.
-      leg = shortest_way(field, nest, first, next => next != last)
-      legs = walks.filter(walk => walk.last() == first and not walk.has(last))
-      expect leg?.size == legs.map(way => way.size).min()
+  for first in field.reachable() {
+    for last in field.reachable() { expect_best_route(field, walks, [first, last]) }
+  }
+}
 
-      ways = walks.filter(
-        walk => leg is some(start) and walk.first_items(start.size) == start and walk.last() == last
-      )
-      if ways.is_empty() {
-        expect route_through(field, [first, last]) fails NoWay { .. }
-      } else {
-        route = route_through(field, [first, last])
-        expect ways.has(route) and ways.all(way => way.size >= route.size)
-      }
-    }
+test "stops are refused only if no walk visits them in order" (
+  corners: [Crossing; 6],
+  pounce: Crossing,
+  aims: [Crossing; 5],
+) {
+  var field = small_field()
+  field.dig(grid.line_through(corners))
+  if not field.is_sheltered(pounce) { field.end_night([pounce]) }
+
+  // Each stop is as near its aim as a lemming can get.
+  in_reach = field.reachable().keys()
+  stops = aims.filter_map(aim => in_reach.min_by(crossing => crossing.distance(aim)))
+  walks = all_walks(field, [nest])
+  for end in 1..=stops.size {
+    for start in 0..end { expect_best_route(field, walks, stops[start..end]) }
   }
 }
 
