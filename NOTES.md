@@ -4,9 +4,6 @@
 - **Must the computer dig for a certain win?** Taken as no: a win counts as certain after the dig that
   it made. It judges a hundred stretches by what they promise, and may miss one that would make a win
   certain.
-- **Should a route look ahead?** Taken as no: the way to each stop is fixed before the next is sought.
-  So `send c1 a3` is refused if the way to c1 blocks a3, even where another way to c1 is just as short.
-  The player can add a stop, and any route can be typed in full.
 
 ## Rules that must always hold
 1. A forager is caught only where its route meets a pounce, and there it never gets away.
@@ -41,7 +38,8 @@
 - Up to three foragers go out each night, however many have been caught.
 - A stretch has to touch a crossing that can be reached from the nest, and open something. Steps along
   old tunnels count toward its six. Between corners that don't line up, it runs along the row first.
-- A route takes the shortest way to each stop in turn, and never visits a crossing twice.
+- A route never visits a crossing twice. To each stop in turn, it takes the shortest way that leaves a
+  way through the rest, so it's refused only if there's none. A stop named twice running counts once.
 - The owl can strike only where there's a tunnel that hasn't already collapsed.
 - A refused command costs no turn. A refused line whose first word is `send` also drops the plan before
   it, whether it was illegal or mistyped. Any other refused line leaves that plan standing.

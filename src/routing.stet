@@ -1,5 +1,5 @@
 // Finds routes through the open tunnels.
-import graph { Graph }
+import graph
 import ./field { Field }
 import ./grid { Crossing, Footprint, nest }
 import ./moves { Route }
@@ -34,37 +34,64 @@ pub spec fn Trail.is_as_safe_as(self, route: [Crossing]) -> Bool {
   }
 }
 
-// Leads from the nest through each stop in turn, by the shortest way that doesn't double back.
+// Leads from the nest through each stop in turn, and never doubles back. It takes the shortest way
+// to each that leaves a way through the rest.
 pub fn route_through(field: Field, stops: [Crossing]) -> Route {
-  var route: Route = [nest]
-  for i, to in stops {
-    from = moves.destination(route)
-    if from == to { continue }
-    leg = shortest_way(
-      field,
-      from,
-      to,
-      next => not route.has(next) and not stops[i + 1..].has(next),
-    ) else fail NoWay { from, to, has_other_stops: stops.size > 1 }
-    route.extend(leg[1..])
+  var waypoints: List<Crossing> = [nest]
+  waypoints.extend(stops)
+  waypoints.dedup()
+  exits = grid.crossings().map(crossing => field.exits(crossing))
+  continued(exits, [nest], waypoints[1..]) catch gap {
+    fail NoWay { from: gap.from, to: gap.to, has_other_stops: waypoints.size > 2 }
   }
-
-  route
 }
 
-fn shortest_way(
-  field: Field,
-  from: Crossing,
-  to: Crossing,
-  may_enter: fn(Crossing) -> Bool,
-) -> List<Crossing>? {
-  crossings = grid.crossings()
-  ways = Graph.of_lists(crossings.map(crossing => {
-    field.exits(crossing).filter(may_enter).map(next => Int(next.index()))
-  }))
+// Two stops that couldn't be joined.
+data Gap { from: Crossing, to: Crossing }
 
-  way = try ways.shortest_path(from.index(), index => index == to.index())
-  way.map(index => crossings[index])
+// Takes the route on through the stops, trying the ways to the first of them from the shortest up.
+// If none will do, it names the gap that the shortest left.
+fn continued(exits: [List<Crossing>], route: Route, stops: [Crossing]) -> Route fails Gap {
+  [stop, ..] = stops else return route
+  if first_gap(exits, route, stops) is some(gap) { fail gap }
+
+  var ways = Deque<Route>(), earliest: Gap? = none
+  ways.push_back(route)
+  while ways.pop_front() is some(way) {
+    here = moves.destination(way)
+    if here == stop {
+      return continued(exits, way, stops[1..]) catch gap {
+        earliest = earliest else gap
+        continue
+      }
+    }
+
+    // A way that has a shortcut would only block more crossings than the one that takes it.
+    behind = way[route.size - 1..way.size - 1]
+    for next in exits[here.index()] {
+      has_shortcut = exits[next.index()].any(other => behind.has(other))
+      if has_shortcut or way.has(next) or stops[1..].has(next) { continue }
+      ways.push_back(copy way + [next])
+    }
+  }
+
+  fail earliest else panic("with no gap, there's a way to the first stop")
+}
+
+// Finds a leg that has no way even with the others left out, which saves trying all of theirs.
+fn first_gap(exits: [List<Crossing>], route: Route, stops: [Crossing]) -> Gap? {
+  var from = moves.destination(route)
+  for i, to in stops {
+    if route.has(to) or stops[..i].has(to) { return Gap { from, to } }
+    in_reach = graph.reachable([from], here => {
+      exits[here.index()].filter(next => next == to or not (route.has(next) or stops.has(next)))
+    })
+
+    if not in_reach.has(to) { return Gap { from, to } }
+    from = to
+  }
+
+  none
 }
 
 // Lists the routes to food that are worth considering, shortest first. One is left out only if

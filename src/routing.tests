@@ -132,6 +132,26 @@ test "the way to a stop leaves a way to the next, even if it has to be longer" {
   expect route_through(field, stops) == line("e3 e1 c1 c3 a3")
 }
 
+test "on a field with every tunnel dug, a tour is found, and one that has to cross itself isn't" {
+  var field = small_field()
+  for from in grid.crossings() {
+    for to in from.neighbors() { field.dig([from, to]) }
+  }
+
+  tour = places("a1 i1 i5 a5")
+  expect visits_in_order(route_through(field, tour), tour)
+  expect route_through(field, places("a1 i5 i1 a5")) fails NoWay { .. }
+}
+
+test "a refusal names the two stops that can't be joined" {
+  (stops, from, to) = each(("e1 a3", "e1", "a3"), ("c3 a1", "c3", "a1"), ("e2 e1 e2", "e1", "e2"))
+  expect route_through(small_field(), places(stops)) fails NoWay {
+    from: at(from),
+    to: at(to),
+    has_other_stops: true,
+  }
+}
+
 test "a stop that's named twice running counts once" {
   stops = places(each("e3 e3 e1", "e2 e2 e1", "e1 e1"))
   expect route_through(small_field(), stops) == line("e3 e1")
