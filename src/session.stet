@@ -47,6 +47,13 @@ fn night_as_owl(edit state: Game, edit rng: Rng) {
     every Game.dig(_, stretch) returned _ { Console.print(report.digging(stretch)) called }
   }
 
+  // Both moves are chosen and played on the field that the dig left.
+  claim before Game.play_night(played, _, _) {
+    last computer.choose_routes(seen, _) returned _
+      and identical(seen, played)
+      and every Game.dig(dug, _) returned _ { identical(dug, played) }
+  }
+
   // The odds are those of the plan that was drawn from, wherever it could have been struck tonight.
   claim before report.odds(_, risks) {
     last computer.choose_routes(seen, _) returned drawn
@@ -116,8 +123,13 @@ fn night_as_lemmings(edit state: Game, edit rng: Rng) {
       and (last player.ask_stretch returned none or Game.dig returned _)
   }
 
-  // The owl gets to see tonight's dig.
+  // The owl gets to see tonight's dig. Both moves are chosen and played on the field that it left.
   claim before Game.dig { computer.choose_pounces never called }
+  claim before Game.play_night(played, _, _) {
+    last computer.choose_pounces(seen, _) returned _
+      and identical(seen, played)
+      and every Game.dig(dug, _) returned _ { identical(dug, played) }
+  }
 
   // The odds are those of the plan that was drawn from.
   claim before report.odds(_, plan) {
