@@ -18,6 +18,12 @@ fn read_line() -> Text {
     last io.read_stdin_line returned some(typed) and result == typed.utf8_lossy()
   }
 
+  claim before io.read_stdin_line {
+    every io.read_stdin_line returned skipped {
+      skipped is some(typed) and typed.utf8_lossy().is_blank()
+    }
+  }
+
   loop {
     line = (io.read_stdin_line(system.no_limit) else fail Quit {}).utf8_lossy()
     if not line.is_blank() { return line }
@@ -37,6 +43,13 @@ pub fn ask_side() -> Side {
 fn ask(question: Str, state: Game, side: Side) -> Command {
   claim if succeeds {
     last read_line returned line and commands.parse(line) returns typed and typed == result
+  }
+
+  // No move is passed over.
+  claim before read_line {
+    every read_line returned skipped {
+      if commands.parse(skipped) returns typed { typed is :help | :map }
+    }
   }
 
   loop {
