@@ -1,4 +1,4 @@
-import ./helpers { at, late_game, line, no_certain_win, places, small_field }
+import ./helpers { at, four_spokes, late_game, line, no_certain_win, places, small_field }
 import ./tundra
 
 fn self_play(seed: Int) -> Game {
@@ -80,6 +80,17 @@ test "a route that's been used is watched more" {
   unused.play_night([line("e3 a3")], [])
   expect choose_pounces(used, edit rng).plan.count(pounces => pounces.has(at("e2")))
     > choose_pounces(unused, edit rng).plan.count(pounces => pounces.has(at("e2")))
+}
+
+test "of four equal tunnels, the one that's been struck is walked least" {
+  spokes = places("e2 e4 c3 g3")
+  haunt = each(spokes)
+  var state = Game.new(four_spokes()), rng = random.new(1)
+  state.play_night([], [haunt])
+  state.dig(line("e3 {haunt}"))
+
+  plan = choose_routes(state, edit rng).plan
+  expect haunt == spokes.min_by(spoke => plan.count(routes => routes.any(way => way.has(spoke))))
 }
 
 test "it can plan for a field with every tunnel dug" {

@@ -26,6 +26,14 @@ pub fn small_field() -> Field {
   field
 }
 
+// Four separate tunnels lead to moss, so the owl can watch only half of them.
+pub fn four_spokes() -> Field {
+  sites = places("e1 e5 b3 h3")
+  var field = Field.new(Map.of(sites, site => (site, Patch { food: :moss })))
+  for site in sites { field.dig(grid.line_through([grid.nest, site])) }
+  field
+}
+
 // A game whose lemmings have picked row 5 bare, for 61 food and `moss_loads` of moss. That leaves
 // the given patches, and tunnels along the given lines.
 pub fn late_game(moss_loads: field.Loads, patches: [(Str, Food)], lines: [Str]) -> Game {

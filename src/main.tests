@@ -65,8 +65,9 @@ test "the player is asked for a side, and lemmings that never forage lose" with 
 test "the lemmings dig, change their minds, and go" with scenarios {
   with_game(() => {
     played = transcript("lemmings --seed 1", "dig d3 a2\nsend g4\nsend a2, d1\ngo\n")
-    (_, some(dawn)) = played.cut_text("Dawn") else panic("the night was played")
+    (dusk, some(dawn)) = played.cut_text("Dawn") else panic("the night was played")
     expect played.contains("Food in reach: a2 (7), ")
+    expect dusk.contains("routes)\n  e3-d3-c3-b3-a3-a2\n  e3-d3-d2-d1\n> Ready?")
     expect dawn.contains("e3-d3-c3-b3-a3-a2") and dawn.contains("e3-d3-d2-d1")
     expect not dawn.contains("-g4")
   })

@@ -1,5 +1,5 @@
 import ./field { Patch }
-import ./helpers { at, line, places, small_field }
+import ./helpers { at, four_spokes, line, places, small_field }
 
 const stakes = Stakes { food_needed: 99, life_cost: 1 }
 
@@ -11,14 +11,6 @@ fn planner_for(field: Field, night_stakes: Stakes = stakes) -> Planner {
 fn plans_for(field: Field, night_stakes: Stakes = stakes) -> Plans {
   var planner = planner_for(field, night_stakes)
   planner.plan(1000)
-}
-
-// Four separate tunnels lead to moss, so the owl can watch only half of them.
-fn four_spokes() -> Field {
-  sites = places("e1 e5 b3 h3")
-  var field = Field.new(Map.of(sites, site => (site, Patch { food: :moss })))
-  for site in sites { field.dig(grid.line_through([grid.nest, site])) }
-  field
 }
 
 // Scores a night by the game's own rules, and not by the planner's running totals.
