@@ -3,7 +3,14 @@
 ## Open questions
 - **Must the computer dig for a certain win?** Taken as no: a win counts as certain after the dig that
   it made. It judges a hundred stretches by what they promise, and may miss one that would make a win
-  certain.
+  certain. In 800 games against itself that happened on 19 nights, and it lost one of those games
+  (`owl --seed 341`, night 9, after pouncing on a4 e4, c2 f4, c2 e4, e1 c2, d2 b3, e1 c3, e1 e4 and
+  e1 c3). The alternative is to try every legal stretch when one load would win.
+- **Must the computer's lemmings take a certain meal?** Taken as no: when the store won't last the night,
+  they go for the most food on average, even if other routes would feed the pups wherever the owl
+  pounced. They starved that way in 20 of those 800 games (`owl --seed 80`, pouncing on f2 g3, g3 g5
+  and f2 g5). The alternative is to play such routes as they do a certain win, which makes that night
+  predictable, and may cost more foragers.
 
 ## Rules that must always hold
 1. A forager is caught only where its route meets a pounce, and there it never gets away.

@@ -81,7 +81,7 @@ Fair play:
 - From that draw until the night is played, only the code that asks for your move prints anything,
   and it's given just the game as it was before the draw.
 - The dig, pounces or routes that are played for you are those of your command. `go` sends the
-  routes of your latest `send`, and never an earlier one's.
+  routes of your latest `send`, and never an earlier one's, even if the latest was mistyped.
 - The odds at dawn are worked out from the plan that the move was drawn from.
 - The habits count just the nights on which a side used each unsheltered crossing, most used first.
 - The computer's lemmings never pass up a certain win. If, after their dig, any legal routes would
@@ -93,7 +93,7 @@ room for its patches, none next to the drift and no collapse, is checked at run 
 
 The rest is only tested:
 - Reading a line as a command, filling in the way between its corners or stops, and that a legal
-  `dig` or `send` isn't met with the same question again.
+  `dig`, `send` or `go`, or the lemmings' `pass`, isn't met with the same question again.
 - All that's printed, including the maps, the percentages in the odds and the words of the verdict,
   and that the seed is kept back until the end.
 - That a move is drawn as often as its odds say.
