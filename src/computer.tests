@@ -159,3 +159,43 @@ test "with no certain win, lemmings who are one food short still go out, by vari
   expect plan.count(routes => routes.is_empty()) == 0
   expect Set.of(plan).size > 1
 }
+
+// Every move that the referee allows the owl, including a single pounce and none.
+fn legal_pounces(ground: Field) -> List<List<Crossing>> {
+  open = grid.crossings().filter(crossing => moves.pounces_fault(ground, [crossing]) is none)
+  var all: List<List<Crossing>> = [[]]
+  for i, first in open {
+    all.push([first])
+    for second in open[..i] { all.push([first, second]) }
+  }
+
+  all
+}
+
+// Has the referee play the routes against each move of the owl's.
+fn survives_every_ambush(state: Game, routes: [Route]) -> Bool {
+  legal_pounces(state.field).all(pounces => {
+    var played = copy state
+    played.play_night(routes, pounces)
+    played.ending()?.winner != :owl
+  })
+}
+
+test "in games that were lost on a lean night, no pounces beat any move in that night's plan" {
+  (seed, earlier_pounces) = each(
+    (80, "f2 g3, g3 g5"),
+    (11, "g3 f2, g3 e4, f2 e2, g3 f4"),
+    (151, "g3 f2, g3 c3, f2 g3, f2 c3"),
+  )
+  var rng = random.new(seed)
+  var state = Game.new(tundra.new_field(edit rng))
+  for pounces in earlier_pounces.split(',') {
+    if choose_stretch(state, edit rng) is some(stretch) { state.dig(stretch) }
+    state.play_night(choose_routes(state, edit rng).move, places(pounces))
+  }
+
+  if choose_stretch(state, edit rng) is some(stretch) { state.dig(stretch) }
+  for routes in Set.of(choose_routes(state, edit rng).plan) {
+    expect survives_every_ambush(state, routes)
+  }
+}

@@ -170,3 +170,70 @@ test "the lemmings take a certain win when the owl is one catch short" with scen
     expect_certain_win(played, "68 of 70 food, owl 11 of 12", 9)
   })
 }
+
+// Plays the owl, with a comma between one night's pounces and the next's. Returns what's printed
+// from the last of those dawns on.
+fn last_dawn(seed: Int, pounces: Str) -> Text {
+  nights = pounces.split(',').map(pair => "pounce {pair}")
+  played = transcript("owl --seed {seed}", nights.join("\n"))
+  played.split_text("── Dawn ──\n").get(nights.size) else panic("the game lasts that long")
+}
+
+test "on a lean night, a forager gets home and the pups eat" with scenarios {
+  with_game(() => {
+    dawn = last_dawn(80, "f2 g3, g3 g5, f2 g5")
+    expect dawn.contains("Home with") and dawn.contains("- 7 eaten") and dawn.contains("Night 4 of")
+  })
+}
+
+test "on a lean night, nobody goes for a load that's too small for the meal" with scenarios {
+  with_game(() => {
+    dawn = last_dawn(11, "g3 f2, g3 e4, f2 e2, g3 f4, g3 e4")
+    expect lines_with(dawn, "  e3-").map(line => "{line.last_bytes(2)}").sorted()
+      == ["g5", "i2", "i4"]
+    expect dawn.contains("Night 6 of")
+  })
+}
+
+test "on a lean night, an owl with 9 catches doesn't get three more" with scenarios {
+  with_game(() => {
+    expect last_dawn(151, "g3 f2, g3 c3, f2 g3, f2 c3, d2 g3").contains("Night 6 of")
+  })
+}
+
+test "a lean night with many safe moves isn't predictable" with scenarios {
+  with_game(() => {
+    dawn = last_dawn(160, "d4 e2, e4 d4, g3 e2")
+    expect dawn.count("100%") < dawn.count("%") and dawn.contains("Night 4 of")
+  })
+}
+
+test "with just two loads in reach that would feed the pups, the lemmings gamble" with scenarios {
+  with_game(() => {
+    expect last_dawn(77, "d2 d4, c3 d4, c3 d4").contains("""
+        Home with 7 berries  e3-d3-d2-d1-c1-b1
+        CAUGHT at c3         e3-d3-c3-b3-a3
+        CAUGHT at d4         e3-d3-d4-d5-c5-b5
+      Store: 7 delivered - 7 eaten = 0.
+      Score: lemmings 7 of 70 food, owl 8 of 12 catches.
+      The lemmings' odds were: b3 98%, c3 97%, d2 83%, c1 82%, d4 78%, c5 78%, …
+      """)
+  })
+}
+
+test "a certain meal isn't safe from an owl with 10 catches, so they gamble" with scenarios {
+  with_game(() => {
+    expect last_dawn(129, "f2 d4, c3 d2, d4 c3, d4 c3, c3 d4, d2 c3, f2 g3").contains("""
+      Score: lemmings 44 of 70 food, owl 11 of 12 catches.
+      The lemmings' odds were: d1 88%, e1 88%, f1 88%, f2 88%, g3 88%, h3 88%, …
+      """)
+  })
+}
+
+test "a certain win comes first on a lean night, whatever it costs in catches" with scenarios {
+  with_game(() => {
+    pounces = "f4 f5, d5 f5, d5 f5, b3 d5, b4 d5, d5 f5, c5 f5, c5 g5, b3 g5, f4 e5, e2 g3, g3 f4"
+    dawn = last_dawn(249, pounces)
+    expect dawn.contains("74 of 70 food, owl 13 of 12") and dawn.contains("You lose.")
+  })
+}
