@@ -51,6 +51,7 @@ pub fn choose_pounces(state: Game, edit rng: Rng) -> Choice<List<Crossing>> {
 
 pub fn choose_routes(state: Game, edit rng: Rng) -> Choice<List<Route>> {
   claim every routes in result.plan { not state.passes_up_a_win(routes) }
+  claim every routes in result.plan { not state.passes_up_safety(routes) }
   claim result.plan.has(result.move)
 
   if endgame.certain_win(state.field, stakes(state).food_needed) is some(routes) {

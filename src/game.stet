@@ -124,6 +124,28 @@ pub spec fn Game.passes_up_a_win(self, routes: [Route]) -> Bool {
   not @is_certain_win(routes) and any others: List<Route> { @is_certain_win(others) }
 }
 
+// Once these routes have met these pounces, the owl hasn't won.
+pub spec fn Game.survives(self, routes: [Route], first: Crossing, second: Crossing) -> Bool {
+  haul = moves.haul(@field, routes, first, second)
+  @deliveries() + haul >= 70
+    or (@store + haul >= appetite_on(@nights.size + 1)
+      and @catches() + moves.toll(@field, routes, first, second) < 12)
+}
+
+// The routes are legal, and the owl can't win tonight, wherever it pounces.
+pub spec fn Game.is_safe(self, routes: [Route]) -> Bool {
+  opaque
+  moves.are_legal_routes(@field, routes)
+    and every first: Crossing, second: Crossing { @survives(routes, first, second) }
+}
+
+// The store won't cover tonight's meal, and the routes risk a loss that others would rule out.
+pub spec fn Game.passes_up_safety(self, routes: [Route]) -> Bool {
+  @store < appetite_on(@nights.size + 1)
+    and not @is_safe(routes)
+    and any others: List<Route> { @is_safe(others) }
+}
+
 pub fn Game.dig(edit self, stretch: [Crossing]) {
   require not @has_dug
   proved require not @has_dug
@@ -160,6 +182,11 @@ pub fn Game.play_night(edit self, routes: [Route], pounces: [Crossing]) {
   claim if succeeds { not @has_dug }
   claim if succeeds { @field.has_collapses_after(old @field, pounces) }
   claim if succeeds and (old self).is_certain_win(routes) { @ending() == :store_filled }
+  claim if succeeds and (old self).ending() is none {
+    (@ending()?.winner != :owl)
+      == (old self).survives(routes, pounces.first() else grid.nest, pounces.last() else grid.nest)
+  }
+
   claim if succeeds {
     every crossing in pounces {
       @field.is_collapsed(crossing)
@@ -198,6 +225,8 @@ pub fn Game.play_night(edit self, routes: [Route], pounces: [Crossing]) {
   trips = routes.map(route => moves.walk(@field, route, pounces))
   prove trips.sum(trip => trip.delivery())
     == moves.haul(@field, routes, pounces.first() else grid.nest, pounces.last() else grid.nest)
+  prove trips.count(trip => trip.caught_at is not none)
+    == moves.toll(@field, routes, pounces.first() else grid.nest, pounces.last() else grid.nest)
 
   // Without this, the proof that no patch loses two loads is slow, and easily lost.
   prove every site: Crossing { loads_taken(trips, site) <= 1 } by {

@@ -115,6 +115,11 @@ pub spec fn haul(field: Field, routes: [Route], first: Crossing, second: Crossin
   })
 }
 
+// The foragers that those two pounces catch.
+pub spec fn toll(field: Field, routes: [Route], first: Crossing, second: Crossing) -> Int {
+  routes.count(route => is_exposed(field, route, first) or is_exposed(field, route, second))
+}
+
 // The routes are legal, and bring home at least this much food wherever the owl pounces.
 pub spec fn are_sure_to_deliver(field: Field, routes: [Route], food: Int) -> Bool {
   opaque

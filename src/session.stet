@@ -69,6 +69,9 @@ fn night_as_owl(edit state: Game, edit rng: Rng) {
   // If tonight's dig leaves a certain win, the routes that get played are one.
   claim before Game.play_night(dug, routes, _) { not dug.passes_up_a_win(routes) }
 
+  // If it leaves a safe move on a lean night, the routes that get played are safe.
+  claim before Game.play_night(dug, routes, _) { not dug.passes_up_safety(routes) }
+
   if computer.choose_stretch(state, edit rng) is some(stretch) {
     state.dig(stretch) catch _ { panic("the computer digs only legal stretches") }
     Console.print(report.digging(stretch))
