@@ -1,16 +1,7 @@
 # Notes
 
 ## Open questions
-- **Must the computer dig for a certain win?** Taken as no: a win counts as certain after the dig that
-  it made. It judges a hundred stretches by what they promise, and may miss one that would make a win
-  certain. In 800 games against itself that happened on 19 nights, and it lost one of those games
-  (`owl --seed 341`, night 9, after pouncing on a4 e4, c2 f4, c2 e4, e1 c2, d2 b3, e1 c3, e1 e4 and
-  e1 c3). The alternative is to try every legal stretch when one load would win.
-- **Must the computer's lemmings take a certain meal?** Taken as no: when the store won't last the night,
-  they go for the most food on average, even if other routes would feed the pups wherever the owl
-  pounced. They starved that way in 20 of those 800 games (`owl --seed 80`, pouncing on f2 g3, g3 g5
-  and f2 g5). The alternative is to play such routes as they do a certain win, which makes that night
-  predictable, and may cost more foragers.
+None.
 
 ## Rules that must always hold
 1. A forager is caught only where its route meets a pounce, and there it never gets away.
@@ -23,6 +14,9 @@
 7. Every game has a winner by the thaw.
 8. The computer's lemmings never pass up a certain win: legal routes that, after tonight's dig, would
    take the deliveries to 70 wherever the owl pounced. Every move in their plan is then such a win.
+9. On a lean night, when the store holds less than the meal, they never risk losing that night if some
+   legal routes, after tonight's dig, rule the loss out. Every move in their plan is then such a safe
+   move: wherever the owl pounces, it wins neither by hunger nor by its twelfth catch.
 
 ## Other rules that a player would notice
 - A collapse lasts two nights, unless it's dug out sooner.
@@ -38,6 +32,9 @@
 - Where no win is certain, the computer takes more risk for a load that would win than for an ordinary
   one, and as the owl it guards such a load more. Its foragers may still stay home if the owl can
   stop them all.
+- The computer doesn't dig for a certain win or a safe move, and may miss a stretch that would give one.
+- Its lemmings keep to safe moves only on a lean night. On any other they may risk the twelfth catch, and
+  where no move is safe they may pass up a certain meal.
 - A field has three patches each of moss (4 food a load), sedge (5) and berries (7), the richer ones
   farther out. Only the moss has tunnels at first.
 - A patch holds three loads, and takes one forager a night. A caught forager's load stays there.

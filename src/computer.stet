@@ -8,6 +8,8 @@ import ./grid { Crossing }
 import ./moves { Route }
 import ./strategy { Planner, Stakes }
 
+part proofs/computer
+
 const planning_rounds = 1000
 
 // Each past night adds this many copies of the best reply to the other side's habits. That reply
@@ -49,16 +51,31 @@ pub fn choose_pounces(state: Game, edit rng: Rng) -> Choice<List<Crossing>> {
   draw(plan, edit rng)
 }
 
+// On a lean night with a safe move but no certain win, the safe moves are those that are sure to
+// bring home this much food. The owl can always catch two of their foragers, and never all three.
+fn safe_haul(state: Game) -> Int? {
+  claim if result is not none {
+    state.store < state.meals_due() and any routes: List<Route> { state.is_safe(routes) }
+  }
+
+  shortfall = state.meals_due() - state.store
+  if shortfall <= 0 or state.catches() + moves.max_pounces >= game.catches_to_win { return none }
+  routes = try endgame.sure_routes(state.field, shortfall)
+  proof a_sure_meal_is_safe(state, routes)
+  shortfall
+}
+
 pub fn choose_routes(state: Game, edit rng: Rng) -> Choice<List<Route>> {
   claim every routes in result.plan { not state.passes_up_a_win(routes) }
   claim every routes in result.plan { not state.passes_up_safety(routes) }
   claim result.plan.has(result.move)
 
-  if endgame.certain_win(state.field, stakes(state).food_needed) is some(routes) {
-    return draw([routes], edit rng)
-  }
+  certain_win = endgame.sure_routes(state.field, stakes(state).food_needed)
+  proof what_is_safe(state)
+  if certain_win is some(routes) { return draw([routes], edit rng) }
 
-  var planner = Planner.new(state.field, stakes(state), edit rng)
+  var planner =
+    Planner.new(state.field, Stakes { ..stakes(state), sure_food: safe_haul(state) }, edit rng)
   var plan = planner.plan(planning_rounds).routes
   for night in state.nights { planner.expect_pounces(night.pounces, rounds_per_past_night) }
 

@@ -1,4 +1,4 @@
-// Finds routes that win the game tonight, wherever the owl pounces.
+// Finds routes that bring home enough food tonight, wherever the owl pounces.
 import ./field { Field }
 import ./grid { Crossing }
 import ./moves { Route }
@@ -7,17 +7,16 @@ import ./routing { Trail }
 part proofs/endgame
 
 // Every route has a crossing that the owl can strike, so its two pounces can stop any two of the
-// three foragers. A win is therefore certain just when each of the three loads would be enough by
-// itself, and no pounce could catch two foragers.
-pub fn certain_win(field: Field, food_needed: Int) -> List<Route>? {
+// three foragers. The food is therefore certain just when each of the three loads would be enough
+// by itself, and no pounce could catch two foragers.
+pub fn sure_routes(field: Field, food_needed: Int) -> List<Route>? {
   require food_needed >= 1
   claim match result {
     some(routes) => moves.are_sure_to_deliver(field, routes, food_needed)
     none => every routes: List<Route> { not moves.are_sure_to_deliver(field, routes, food_needed) }
   }
 
-  trails = routing.sensible_trails(field)
-    .filter(trail => field.patches[moves.destination(trail.route)].food.load >= food_needed)
+  trails = trails_to_food(field, food_needed)
   (a, b, c) = three_separate(trails) else {
     proof no_other_routes_deliver(field, trails, food_needed)
     return none
@@ -27,7 +26,15 @@ pub fn certain_win(field: Field, food_needed: Int) -> List<Route>? {
   [a.route, b.route, c.route]
 }
 
-fn are_separate(a: Trail, b: Trail) -> Bool {
+// The sensible trails whose load is at least this much food.
+pub fn trails_to_food(field: Field, food: Int) -> List<Trail> {
+  claim every trail in result { trail.fetches(field, food) }
+
+  routing.sensible_trails(field)
+    .filter(trail => field.patches[moves.destination(trail.route)].food.load >= food)
+}
+
+pub fn are_separate(a: Trail, b: Trail) -> Bool {
   not a.exposed.meets(b.exposed) and moves.destination(a.route) != moves.destination(b.route)
 }
 

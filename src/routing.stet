@@ -27,6 +27,11 @@ pub spec fn Trail.is_true_to(self, field: Field) -> Bool {
     }
 }
 
+// A forager can take the trail, for a load of at least this much food.
+pub spec fn Trail.fetches(self, field: Field, food: Int) -> Bool {
+  @is_true_to(field) and moves.is_walkable(field, @route) and moves.load_of(field, @route) >= food
+}
+
 // The trail ends where the route does, and is exposed nowhere else.
 pub spec fn Trail.is_as_safe_as(self, route: [Crossing]) -> Bool {
   @route.last() == route.last() and every crossing: Crossing {

@@ -2,15 +2,18 @@
 // moves, and is played by drawing one at random. Round after round, each side adds its best reply
 // to the other's plan so far, which drives both toward odds that can't be outguessed.
 import random { Rng }
+import ./endgame
 import ./field { Field, Food }
 import ./game
 import ./grid { Crossing, Footprint }
 import ./moves { Route, Trip }
-import ./routing
+import ./routing { Trail }
+import ./teams { Forager }
 
 // The lemmings score the food that they bring home, less `life_cost` for each forager that's
-// caught. The owl wants that score low.
-pub data Stakes { food_needed: Int, life_cost: Int }
+// caught. The owl wants that score low. With `sure_food`, the lemmings make only moves that bring
+// that much home wherever it pounces, and there has to be such a move.
+pub data Stakes { food_needed: Int, life_cost: Int, sure_food: Int? = none }
 
 // A load that wins the game is worth the whole winter's food, however little of it is needed.
 fn Stakes.gain(self, food: Food) -> Int {
@@ -18,7 +21,7 @@ fn Stakes.gain(self, food: Food) -> Int {
 }
 
 // A route that a forager could take. `hits` counts the owl's moves so far that would catch it.
-data Errand { route: Route, exposed: Footprint, hits: Int = 0 }
+data Errand { trail: Frozen<Trail>, hits: Int = 0 }
 
 // All the ways to one patch.
 data Target { gain: Int, errands: List<Errand> }
@@ -27,10 +30,19 @@ data Target { gain: Int, errands: List<Errand> }
 data Ambush { pounces: List<Crossing>, covered: Footprint, spoils: Int = 0 }
 
 pub type Planner {
+  field: ProofOnly<Field>,
   stakes: Stakes,
   targets: List<Target>,
   ambushes: List<Ambush>,
   owl_moves: Int = 0,
+}
+  claim every target in @targets {
+    every errand in target.errands { errand.trail.fetches(@field, @stakes.sure_food else 0) }
+  }
+
+// The routes are sure of as much food as the stakes ask for.
+pub spec fn Planner.allows(self, routes: [Route]) -> Bool {
+  if @stakes.sure_food is some(food) { moves.are_sure_to_deliver(@field, routes, food) }
 }
 
 pub data Plans {
@@ -41,12 +53,18 @@ pub data Plans {
 
 // Ties go to whichever move comes first, so the moves are shuffled.
 pub fn Planner.new(field: Field, stakes: Stakes, edit rng: Rng) -> Planner {
-  trails = routing.sensible_trails(field)
+  claim every routes: List<Route> {
+    if result.allows(routes) and stakes.sure_food is some(food) {
+      moves.are_sure_to_deliver(field, routes, food)
+    }
+  }
+
+  trails = endgame.trails_to_food(field, stakes.sure_food else 0)
   var targets = List<Target>()
   for site, patch in field.patches {
     var errands = trails
       .filter(trail => moves.destination(trail.route) == site)
-      .map(trail => Errand { route: trail.route, exposed: trail.exposed })
+      .map(trail => Errand { trail: Frozen.of(trail) })
     rng.shuffle(edit errands)
     targets.push(Target { gain: stakes.gain(patch.food), errands })
   }
@@ -59,7 +77,7 @@ pub fn Planner.new(field: Field, stakes: Stakes, edit rng: Rng) -> Planner {
     .map(pounces => Ambush { pounces, covered: Footprint.of(pounces) })
   rng.shuffle(edit targets)
   rng.shuffle(edit ambushes)
-  Planner { stakes, targets, ambushes }
+  Planner { field: proof_only(field), stakes, targets, ambushes }
 }
 
 fn combinations(crossings: [Crossing], count: Int) -> List<List<Crossing>> {
@@ -78,7 +96,7 @@ pub fn Planner.expect_pounces(edit self, pounces: [Crossing], weight: Int) {
   @owl_moves += weight
   for edit target in @targets {
     for edit errand in target.errands {
-      if errand.exposed.meets(covered) { errand.hits += weight }
+      if errand.trail.exposed.meets(covered) { errand.hits += weight }
     }
   }
 }
@@ -102,17 +120,24 @@ pub fn Planner.best_pounces(self) -> List<Crossing> {
   best.pounces
 }
 
-// `score` is summed over the owl's moves so far.
-data Forager { route: Route, gain: Int, score: Int }
+// The forager's score is summed over the owl's moves so far.
+fn Planner.forager(self, target: Target, errand: Errand) -> Forager {
+  score = target.gain * (@owl_moves - errand.hits) - @stakes.life_cost * errand.hits
+  Forager { trail: errand.trail, gain: target.gain, score }
+}
+
+fn Planner.best_foragers(self) -> List<Forager> {
+  claim @allows(routes_of(result))
+
+  if @stakes.sure_food is none { @best_free_foragers() } else { @best_separate_foragers() }
+}
 
 // Foragers don't affect each other, so the best reply is the safest way to each of the best
 // patches.
-fn Planner.best_foragers(self) -> List<Forager> {
+fn Planner.best_free_foragers(self) -> List<Forager> {
   var foragers = @targets.filter_map(target => {
-    safest = try target.errands.min_by(errand => errand.hits)
-    score = target.gain * (@owl_moves - safest.hits) - @stakes.life_cost * safest.hits
-    if score < 0 { return none }
-    Forager { route: safest.route, gain: target.gain, score }
+    safest = @forager(target, try target.errands.min_by(errand => errand.hits))
+    if safest.score < 0 { none } else { safest }
   })
 
   foragers.sort_by(forager => -forager.score)
@@ -120,11 +145,35 @@ fn Planner.best_foragers(self) -> List<Forager> {
   foragers
 }
 
+// Every errand's load is enough, so any three that are separate are sure to deliver.
+fn Planner.best_separate_foragers(self) -> List<Forager> {
+  claim @allows(routes_of(result))
+
+  by_patch = @targets.map(target => target.errands.map(errand => @forager(target, errand)))
+  team = teams.best_separate(by_patch) else panic("the stakes ask only for food that can be sure")
+  proof endgame.separate_trails_deliver(
+    @field,
+    team[0].trail,
+    team[1].trail,
+    team[2].trail,
+    @stakes.sure_food else 0,
+  )
+  prove routes_of(team) == [team[0].trail.route, team[1].trail.route, team[2].trail.route]
+  team
+}
+
+fn routes_of(foragers: [Forager]) -> List<Route> { foragers.map(forager => forager.trail.route) }
+
 // The lemmings' best reply to all the pounces that they expect.
-pub fn Planner.best_routes(self) -> List<Route> { @best_foragers().map(forager => forager.route) }
+pub fn Planner.best_routes(self) -> List<Route> {
+  claim @allows(result)
+
+  routes_of(@best_foragers())
+}
 
 pub fn Planner.plan(edit self, rounds: Int) -> Plans {
   require rounds >= 1
+  claim every routes in result.routes { @allows(routes) }
 
   var plans = Plans {}
   for _ in 0..rounds {
@@ -133,8 +182,8 @@ pub fn Planner.plan(edit self, rounds: Int) -> Plans {
     plans.pounces.push(pounces)
 
     foragers = @best_foragers()
-    for forager in foragers { @expect_route(forager.route, forager.gain, 1) }
-    plans.routes.push(foragers.map(forager => forager.route))
+    for forager in foragers { @expect_route(forager.trail.route, forager.gain, 1) }
+    plans.routes.push(routes_of(foragers))
   }
 
   plans.score = F64(@best_foragers().sum(forager => forager.score)) / F64(@owl_moves)

@@ -1,14 +1,9 @@
-// Why three separate trails are a certain win, and why there's no other kind.
+// Why three separate trails are sure to deliver, and why no other routes are.
 part of endgame
 
-proof fn separate_trails_deliver(field: Field, a: Trail, b: Trail, c: Trail, food: Int) {
+pub proof fn separate_trails_deliver(field: Field, a: Trail, b: Trail, c: Trail, food: Int) {
   require are_separate(a, b), are_separate(a, c), are_separate(b, c)
-  require every trail in [a, b, c] {
-    trail.is_true_to(field)
-      and moves.is_walkable(field, trail.route)
-      and moves.load_of(field, trail.route) >= food
-  }
-
+  require every trail in [a, b, c] { trail.fetches(field, food) }
   claim moves.are_sure_to_deliver(field, [a.route, b.route, c.route], food)
 }
 
@@ -58,7 +53,7 @@ proof fn stay_separate(field: Field, first: Route, second: Route, a: Trail, b: T
   claim are_separate(a, b)
 }
 
-// Any certain win would still be one with a sensible trail in place of each route.
+// Routes that are sure to deliver would still be with a sensible trail in place of each.
 proof fn no_other_routes_deliver(field: Field, trails: [Trail], food: Int) {
   require food >= 1
   require every route: Route {
@@ -87,4 +82,21 @@ proof fn no_other_routes_deliver(field: Field, trails: [Trail], food: Int) {
       }
     }
   }
+}
+
+// Routes that are sure of some food can lose the two foragers other than k.
+pub proof fn two_may_be_caught(field: Field, routes: [Route], k: Size) {
+  require moves.are_sure_to_deliver(field, routes, 1), k < 3
+  claim routes.size == 3
+  claim any first: Crossing, second: Crossing {
+    moves.toll(field, routes, first, second) == 2
+      and moves.haul(field, routes, first, second) == moves.load_of(field, routes[k])
+  }
+
+  it_takes_three(field, routes, 1)
+  one = weak_spot(field, routes[if k == 0 { 1 } else { 0 }])
+  other = weak_spot(field, routes[if k == 2 { 1 } else { 2 }])
+  prove moves.haul(field, routes, one, other) >= 1
+  prove moves.toll(field, routes, one, other) == 2
+  prove moves.haul(field, routes, one, other) == moves.load_of(field, routes[k])
 }
