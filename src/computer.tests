@@ -1,3 +1,4 @@
+import ./field { Patch }
 import ./helpers { at, four_spokes, late_game, line, no_certain_win, places, small_field }
 import ./tundra
 
@@ -198,4 +199,69 @@ test "in games that were lost on a lean night, no pounces beat any move in that 
   for routes in Set.of(choose_routes(state, edit rng).plan) {
     expect survives_every_ambush(state, routes)
   }
+}
+
+// A game on this field after some nights, each given as its routes' corners and its pounces.
+fn game_after(take ground: Field, nights: [(Str, Str)]) -> Game {
+  var state = Game.new(ground)
+  for (ways, pounces) in nights {
+    routes: List<Route> =
+      ways.split(',').filter(way => not way.is_blank()).map(way => line("e3 {way}"))
+    state.play_night(routes, places(pounces))
+  }
+
+  state
+}
+
+// The third night on `four_spokes`, with one load of moss in the store.
+fn lean_spokes(pounces: Str) -> Game { game_after(four_spokes(), [("e1", ""), ("", pounces)]) }
+
+test "on a lean night, equal safe moves are played about equally often" {
+  var rng = random.new(1)
+  plan = choose_routes(lean_spokes(""), edit rng).plan[..planning_rounds]
+  for spoke in places("e2 e4 c3 g3") {
+    expect 730 <= plan.count(routes => routes.any(route => route.has(spoke))) <= 770
+  }
+}
+
+test "among safe moves too, the tunnel that's been struck is walked least" {
+  spokes = places("e2 e4 c3 g3")
+  haunt = each(spokes)
+  var state = lean_spokes("{haunt}"), rng = random.new(1)
+  state.dig(line("e3 {haunt}"))
+
+  plan = choose_routes(state, edit rng).plan
+  expect haunt == spokes.min_by(spoke => plan.count(routes => routes.any(way => way.has(spoke))))
+}
+
+test "they risk every forager for richer food only once the store covers the meal" {
+  // The three berry patches lie behind g3 and f4, so going to them all risks every forager.
+  var ground = Field.new(Map.of_pairs([
+    (at("e1"), Patch { food: :moss }),
+    (at("a3"), Patch { food: :sedge, loads_left: 1 }),
+    (at("i1"), Patch { food: :berries }),
+    (at("i3"), Patch { food: :berries }),
+    (at("i5"), Patch { food: :berries }),
+  ]))
+  for corners in ["e3 e1", "a3 i3", "i1 i5", "f3 f5 i5"] { ground.dig(line(corners)) }
+
+  state = game_after(ground, [(each("e1", "a3", "i3"), ""), ("", "")])
+  var rng = random.new(1)
+  plan = Set.of(choose_routes(state, edit rng).plan)
+  expect plan.all(routes => survives_every_ambush(state, routes))
+  expect plan.any(routes => Set.of(routes.map(moves.destination)) == Set.of(places("i1 i3 i5")))
+    == (state.store == 7)
+}
+
+test "with every tunnel dug, a lean night's plan is safe and varied" {
+  set_time_limit(120s)
+  var rng = random.new(1)
+  var ground = tundra.new_field(edit rng)
+  for from in grid.crossings() {
+    for to in from.neighbors() { ground.dig([from, to]) }
+  }
+
+  state = game_after(ground, [(each("", "e5"), ""), ("", "")])
+  choice = choose_routes(state, edit rng)
+  expect survives_every_ambush(state, choice.move) and Set.of(choice.plan).size > 10
 }

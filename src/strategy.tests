@@ -120,3 +120,45 @@ test "with no way to food, nobody moves" {
   expect plans.routes.all(routes => routes.is_empty())
   expect plans.pounces.all(pounces => pounces.is_empty())
 }
+
+test "with food to be sure of, the reply is the best of the moves that bring it home" (
+  corners: [Crossing; 2],
+  ambushes: List<[Crossing; 2]>,
+) {
+  var field = Field.new(Map.of_pairs([
+    (at("e1"), Patch { food: :moss }),
+    (at("a3"), Patch { food: :sedge }),
+    (at("c5"), Patch { food: :sedge }),
+    (at("i1"), Patch { food: :berries }),
+    (at("i5"), Patch { food: :berries }),
+  ]))
+  for way in ["e3 e1", "a3 i3", "i1 i5", "d3 d5 c5"] { field.dig(line(way)) }
+  field.dig(grid.line_through(corners))
+
+  food = each(4, 5)
+  expected = ambushes.map(pounces => pounces.filter(crossing => not field.is_sheltered(crossing)))
+  var planner = planner_for(field, Stakes { ..stakes, sure_food: food })
+  for pounces in expected { planner.expect_pounces(pounces, 1) }
+
+  routes = routing.sensible_trails(field).map(trail => trail.route)
+  var scores = List<Int>()
+  for i, a in routes {
+    for j, b in routes[..i] {
+      for c in routes[..j] {
+        if not is_sure_of(food, field, [a, b, c]) { continue }
+        scores.push(expected.sum(pounces => score_of(field, [a, b, c], pounces)))
+      }
+    }
+  }
+
+  reply = planner.best_routes()
+  expect is_sure_of(food, field, reply)
+  expect scores.max() == expected.sum(pounces => score_of(field, reply, pounces))
+}
+
+fn is_sure_of(food: Int, field: Field, routes: [Route]) -> Bool {
+  open = moves.exposed_crossings(field, routes)
+  moves.routes_fault(field, routes) is none and open.all(first => open.all(second => {
+    routes.sum(route => moves.walk(field, route, [first, second]).delivery()) >= food
+  }))
+}
