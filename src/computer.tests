@@ -265,3 +265,19 @@ test "with every tunnel dug, a lean night's plan is safe and varied" {
   choice = choose_routes(state, edit rng)
   expect survives_every_ambush(state, choice.move) and Set.of(choice.plan).size > 10
 }
+
+test "on a safe route that the owl would always strike, the forager still goes for the best load" (
+  seed: Int,
+) {
+  var ground = Field.new(Map.of_pairs([
+    (at("e1"), Patch { food: :moss }),
+    (at("e5"), Patch { food: :moss }),
+    (at("b3"), Patch { food: :sedge }),
+    (at("a3"), Patch { food: :berries }),
+  ]))
+  for corners in ["e1 e5", "e3 a3"] { ground.dig(line(corners)) }
+
+  var rng = random.new(seed)
+  plan = choose_routes(game_after(ground, [("e1", ""), ("", "")]), edit rng).plan
+  expect plan.all(routes => routes.has(line("e3 a3")))
+}

@@ -175,6 +175,10 @@ pub fn Planner.plan(edit self, rounds: Int) -> Plans {
   require rounds >= 1
   claim every routes in result.routes { @allows(routes) }
 
+  // Sure food may need a route that the owl's plan always strikes, where all loads would tie.
+  // Expecting it to pass once decides that for the richest.
+  if @stakes.sure_food is not none { @expect_pounces([], 1) }
+
   var plans = Plans {}
   for _ in 0..rounds {
     pounces = @best_pounces()
