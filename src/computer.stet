@@ -53,9 +53,23 @@ pub fn choose_pounces(state: Game, edit rng: Rng) -> Choice<List<Crossing>> {
 
 // On a lean night with a safe move but no certain win, the safe moves are those that are sure to
 // bring home this much food. The owl can always catch two of their foragers, and never all three.
+// Returns none on a night that isn't lean, or has no such move.
 fn safe_haul(state: Game) -> Int? {
-  claim if result is not none {
-    state.store < state.meals_due() and any routes: List<Route> { state.is_safe(routes) }
+  require state.deliveries() < game.winter_food
+  claim if result is some(food) {
+    state.store < state.meals_due()
+      and any routes: List<Route> { state.is_safe(routes) }
+      and every routes: List<Route> {
+        if moves.are_sure_to_deliver(state.field, routes, food) { state.is_safe(routes) }
+      }
+  }
+
+  claim every routes: List<Route> {
+    if result is none and state.store < state.meals_due() and state.is_safe(routes) {
+      state.is_certain_win(routes)
+    }
+  } by {
+    a_safe_move_is_sure(state, routes)
   }
 
   shortfall = state.meals_due() - state.store
@@ -70,9 +84,10 @@ pub fn choose_routes(state: Game, edit rng: Rng) -> Choice<List<Route>> {
   claim every routes in result.plan { not state.passes_up_safety(routes) }
   claim result.plan.has(result.move)
 
-  certain_win = endgame.sure_routes(state.field, stakes(state).food_needed)
-  proof what_is_safe(state)
-  if certain_win is some(routes) { return draw([routes], edit rng) }
+  if endgame.sure_routes(state.field, stakes(state).food_needed) is some(routes) {
+    prove state.is_safe(routes)
+    return draw([routes], edit rng)
+  }
 
   var planner =
     Planner.new(state.field, Stakes { ..stakes(state), sure_food: safe_haul(state) }, edit rng)

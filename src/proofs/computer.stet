@@ -6,11 +6,6 @@ proof fn a_sure_meal_is_safe(state: Game, routes: [Route]) {
   require state.store < state.meals_due(), state.catches() + 2 < 12
   require moves.are_sure_to_deliver(state.field, routes, state.meals_due() - state.store)
   claim state.is_safe(routes)
-
-  prove every first: Crossing, second: Crossing { state.survives(routes, first, second) } by {
-    prove moves.haul(state.field, routes, first, second) >= 1
-    prove moves.toll(state.field, routes, first, second) <= 2
-  }
 }
 
 proof fn a_safe_move_is_sure(state: Game, routes: [Route]) {
@@ -31,24 +26,6 @@ proof fn a_safe_move_is_sure(state: Game, routes: [Route]) {
       state.deliveries() + moves.haul(state.field, routes, first, second) >= 70
     } by {
       prove moves.haul(state.field, routes, first, second) >= 1
-    }
-  }
-}
-
-proof fn what_is_safe(state: Game) {
-  require state.deliveries() < 70
-  claim every routes: List<Route> {
-    if state.store < state.meals_due() {
-      state.is_safe(routes)
-        == (state.is_certain_win(routes)
-          or (state.catches() + 2 < 12
-            and moves.are_sure_to_deliver(state.field, routes, state.meals_due() - state.store)))
-    }
-  } by {
-    if state.is_safe(routes) {
-      a_safe_move_is_sure(state, routes)
-    } else if not state.is_certain_win(routes) {
-      a_sure_meal_is_safe(state, routes)
     }
   }
 }

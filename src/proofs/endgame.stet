@@ -98,5 +98,4 @@ pub proof fn two_may_be_caught(field: Field, routes: [Route], k: Size) {
   other = weak_spot(field, routes[if k == 2 { 1 } else { 2 }])
   prove moves.haul(field, routes, one, other) >= 1
   prove moves.toll(field, routes, one, other) == 2
-  prove moves.haul(field, routes, one, other) == moves.load_of(field, routes[k])
 }
