@@ -49,11 +49,16 @@ predictable ones.
 ## The computer
 Each night it keeps a list of moves for each side, and a thousand times over, adds to each list the
 best reply to the other (src/strategy.stet). Then it adds a share of moves aimed at your past nights,
-and draws its move from the list. Playing itself, it won 215 of 400 games as the lemmings.
+and draws its move from the list. Playing itself, it won 217 of 400 games as the lemmings.
 
 A load that would win the game counts for far more than an ordinary one. And if, after their dig, the
 computer's lemmings have routes that win wherever you pounce, those are their whole plan
 (src/endgame.stet), so the odds at dawn are 100%.
+
+A night is *lean* when the store holds less than its meal, and routes are *safe* if you can't win that
+night wherever you pounce, by hunger or by a twelfth catch. On a lean night that has safe routes but
+no certain win, the lemmings build their plan in the usual way, but each reply is the best of the safe
+ones (src/teams.stet). They don't dig for safety or for a certain win.
 
 ## What's proved
 The rules:
@@ -86,6 +91,8 @@ Fair play:
 - The habits count just the nights on which a side used each unsheltered crossing, most used first.
 - The computer's lemmings never pass up a certain win. If, after their dig, any legal routes would
   reach 70 food wherever you pounced, every move in their plan does, and they win that night.
+- They never pass up safety on a lean night. If, after their dig, any legal routes are safe, every
+  move in their plan is, and you don't win that night.
 
 ## Where the proofs stop
 They don't rule out a crash or a hang. That the computer's moves are legal, and that a new field has
@@ -98,6 +105,8 @@ The rest is only tested:
   and that the seed is kept back until the end.
 - That a move is drawn as often as its odds say.
 - How a field is laid out, where the computer digs, and how well it plays when no win is certain.
+- That the search for the best safe reply finds it, and doesn't crash, and that a safe plan is varied
+  and learns your habits.
 
 test/play.py plays whole games against the built program. It follows the tunnels, collapses, loads
 and habits from the first map and the moves alone, and checks every later map, each night's results
