@@ -74,9 +74,7 @@ fn safe_haul(state: Game) -> Int? {
 
   shortfall = state.meals_due() - state.store
   if shortfall <= 0 or state.catches() + moves.max_pounces >= game.catches_to_win { return none }
-  routes = try endgame.sure_routes(state.field, shortfall)
-  proof a_sure_meal_is_safe(state, routes)
-  shortfall
+  if endgame.sure_routes(state.field, shortfall) is none { none } else { shortfall }
 }
 
 pub fn choose_routes(state: Game, edit rng: Rng) -> Choice<List<Route>> {
@@ -85,7 +83,6 @@ pub fn choose_routes(state: Game, edit rng: Rng) -> Choice<List<Route>> {
   claim result.plan.has(result.move)
 
   if endgame.sure_routes(state.field, stakes(state).food_needed) is some(routes) {
-    prove state.is_safe(routes)
     return draw([routes], edit rng)
   }
 

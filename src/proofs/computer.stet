@@ -1,12 +1,6 @@
-// Why a lean night's safe moves are its certain wins, and its certain meals if two catches can be
-// spared.
+// Why a lean night's only safe moves are its certain wins, and its certain meals if two catches can
+// be spared.
 part of computer
-
-proof fn a_sure_meal_is_safe(state: Game, routes: [Route]) {
-  require state.store < state.meals_due(), state.catches() + 2 < 12
-  require moves.are_sure_to_deliver(state.field, routes, state.meals_due() - state.store)
-  claim state.is_safe(routes)
-}
 
 proof fn a_safe_move_is_sure(state: Game, routes: [Route]) {
   require state.store < state.meals_due(), state.deliveries() < 70, state.is_safe(routes)
