@@ -17,6 +17,10 @@ None.
 9. On a lean night, when the store holds less than the meal, they never risk losing that night if some
    legal routes, after tonight's dig, rule the loss out. Every move in their plan is then such a safe
    move: wherever the owl pounces, it wins neither by hunger nor by its twelfth catch.
+10. Asking for a hint changes nothing: the same seed and moves give the same game, however often I ask.
+11. The coach gives nothing of the computer's move away before dawn.
+12. Every move that the coach names is legal for the night that it's about, and no legal move could
+    expect more than the one named at dawn.
 
 ## Other rules that a player would notice
 - A collapse lasts two nights, unless it's dug out sooner.
@@ -25,7 +29,8 @@ None.
 - The seed is printed only when the game is over.
 - The map of habits counts a crossing once a night, along the whole of a route, even past where its
   forager was caught. It leaves out the route's own patch, and whatever is sheltered now. Up to three
-  crossings that were used more than once are named as the most predictable.
+  crossings that were used more than once are named as the most predictable. Each says how many foragers
+  were reported caught there, even if that's 0. One whose route met both pounces counts at the first.
 - The store starts empty. The pups eat 7 a night from night 3 to night 12, after that night's
   deliveries. If there's less, they eat it all and the owl wins.
 - If both sides reach their goals on the same night, the lemmings win.
@@ -47,4 +52,15 @@ None.
 - The owl can strike only where there's a tunnel that hasn't already collapsed.
 - A refused command costs no turn. A refused line whose first word is `send` also drops the plan before
   it, whether it was illegal or mistyped. Any other refused line leaves that plan standing.
+- `hint` works at every question of a night, costs no turn, and leaves a planned `send` standing. It names
+  the move that the computer would choose in my seat, as a command that means exactly that move.
+- A hint depends only on the seed and the moves played, so asking again repeats it.
+- Hinted routes and pounces come with their plan's odds, even for a `pass`. A hint on digging has none.
+  Routes that are a certain win say so, and otherwise so do routes that are safe on a lean night.
+- What a move can expect is its food and catches, averaged over the computer's whole plan, on the field
+  as it was when I chose. Figures have one decimal place, with halves rounded up.
+- Every dawn gives what my move could expect, and the best legal move: for the lemmings, the most food
+  and then the fewest catches, and for the owl, the most catches and then the least food. Moves are
+  compared before rounding, but the best is called "yours" if both of its figures print as mine do.
+- Just before the verdict, the figures printed for my moves are added up. Quitting prints no such line.
 - The end of the input quits the game. The exit code is 0 whoever wins.
