@@ -3,7 +3,7 @@ import ./game { Game, Night, Side }
 import ./grid { Crossing }
 import ./moves
 
-pub data Habit { crossing: Crossing, nights: Int }
+pub data Habit { crossing: Crossing, nights: Int, caught: Int }
 
 fn did_use(side: Side, night: Night, crossing: Crossing) -> Bool {
   match side {
@@ -24,6 +24,11 @@ spec fn nights_used(nights: [Night], side: Side, crossing: Crossing) -> Int {
   })
 }
 
+// The foragers that dawn reported caught at the crossing.
+spec fn catches_at(nights: [Night], crossing: Crossing) -> Int {
+  nights.sum(night => night.trips.count(trip => trip.caught_at == crossing))
+}
+
 // Counts the nights on which each crossing was used, and lists the most used first. Sheltered
 // crossings are left out, since being predictable there does no harm.
 pub fn of(game: Game, side: Side) -> List<Habit> {
@@ -31,6 +36,7 @@ pub fn of(game: Game, side: Side) -> List<Habit> {
     habit.nights == nights_used(game.nights, side, habit.crossing)
   }
 
+  claim every habit in result { habit.caught == catches_at(game.nights, habit.crossing) }
   claim every i in 1..result.size { result[i - 1].nights >= result[i].nights }
   claim every crossing: Crossing {
     result.any(habit => habit.crossing == crossing)
@@ -42,6 +48,7 @@ pub fn of(game: Game, side: Side) -> List<Habit> {
     .map(crossing => Habit {
       crossing,
       nights: game.nights.count(night => did_use(side, night, crossing)),
+      caught: game.nights.sum(night => night.trips.count(trip => trip.caught_at == crossing)),
     })
 
   prove every habit in counted {

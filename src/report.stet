@@ -40,9 +40,10 @@ pub fn maps(state: Game, player: Side) -> Text {
   }
 
   var lines = chart.side_by_side(left, right)
-  repeated = found
-    .filter(habit => habit.nights > 1)
-    .map(habit => "{habit.crossing} ({habit.nights} of {state.nights.size} nights)")
+  repeated = found.filter(habit => habit.nights > 1).map(habit => {
+    "{habit.crossing} ({habit.nights} of {state.nights.size} nights, {habit.caught} caught)"
+  })
+
   if not repeated.is_empty() {
     lines.push("\nMost predictable: {repeated.first_items(habits_listed).join(", ")}")
   }

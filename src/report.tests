@@ -30,7 +30,7 @@ test "dusk warns when the store won't last the night" {
 test "the second map shows the player's own habits" {
   state = after_two_trips_for_moss()
   expect maps(state, :lemmings).contains("    2 ·   ·   ·   ·   [2] ·   ·   ·   ·\n")
-  expect maps(state, :lemmings).ends_with("Most predictable: e2 (2 of 2 nights)\n")
+  expect maps(state, :lemmings).ends_with("Most predictable: e2 (2 of 2 nights, 0 caught)\n")
   expect not maps(state, :owl).contains("[")
 }
 

@@ -144,6 +144,7 @@ class Winter:
         self.loads = dict.fromkeys(self.food, 3)
         self.collapses = {}
         self.nights = []
+        self.caught = Counter()
 
     def open_tunnels(self):
         return {ends for ends in self.tunnels if ends.isdisjoint(self.collapses)}
@@ -171,6 +172,8 @@ class Winter:
         for route in routes:
             if set(route).isdisjoint(pounces):
                 self.loads[route[-1]] -= 1
+            else:
+                self.caught[next(name for name in route if name in pounces)] += 1
         self.loads = {name: left for name, left in self.loads.items() if left > 0}
         older = {name: "x" for name, mark in self.collapses.items() if mark == "X"}
         self.collapses = older | dict.fromkeys(pounces, "X")
@@ -205,7 +208,11 @@ def check_maps(text, winter, side):
     # Ties are in reading order.
     top = sorted(habits, key=lambda name: (-habits[name], name[::-1]))[:3]
     total = len(winter.nights)
-    listed = [f"{name} ({habits[name]} of {total} nights)" for name in top if habits[name] > 1]
+    listed = [
+        f"{name} ({habits[name]} of {total} nights, {winter.caught[name]} caught)"
+        for name in top
+        if habits[name] > 1
+    ]
     assert text.partition("Most predictable: ")[2] == ", ".join(listed), text
 
 
