@@ -7,6 +7,7 @@ pub type Command =
   | go
   | pounce(List<Crossing>)
   | pass
+  | hint
   | map
   | help
   | quit
@@ -47,6 +48,7 @@ pub fn parse(line: Str) -> Command {
     ["pounce", ..] => :pounce(parse_crossings(words[1..].join(" ")))
     ["go"] => :go
     ["pass"] => :pass
+    ["hint"] => :hint
     ["map"] => :map
     ["help" | "?"] => :help
     ["quit"] => :quit

@@ -10,8 +10,8 @@ expect parse("  POUNCE\tC3, e2 ") == :pounce(places("c3 e2"))
 
 expect parse_send("send e3-e2-e1, c3 a3,i5") == [places("e3 e2 e1"), places("c3 a3"), places("i5")]
 
-expect ["go", "pass", "map", "help", "?", "quit"].map(word => parse(word))
-  == [:go, :pass, :map, :help, :help, :quit]
+expect ["go", "pass", "hint", "map", "help", "?", "quit"].map(word => parse(word))
+  == [:go, :pass, :hint, :map, :help, :help, :quit]
 
 type Stops = List<Crossing> where it.size >= 1
 type Foragers = List<Stops> where it.size >= 1

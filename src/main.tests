@@ -230,10 +230,44 @@ test "a certain meal isn't safe from an owl with 10 catches, so they gamble" wit
   })
 }
 
+const twelve_nights_of_pounces =
+  "f4 f5, d5 f5, d5 f5, b3 d5, b4 d5, d5 f5, c5 f5, c5 g5, b3 g5, f4 e5, e2 g3, g3 f4"
+
 test "a certain win comes first on a lean night, whatever it costs in catches" with scenarios {
   with_game(() => {
-    pounces = "f4 f5, d5 f5, d5 f5, b3 d5, b4 d5, d5 f5, c5 f5, c5 g5, b3 g5, f4 e5, e2 g3, g3 f4"
-    dawn = last_dawn(249, pounces)
+    dawn = last_dawn(249, twelve_nights_of_pounces)
     expect dawn.contains("74 of 70 food, owl 13 of 12") and dawn.contains("You lose.")
+  })
+}
+
+// Takes out each hint, and the question after it, which has to be the one that came before.
+fn without_hints(played: Str) -> Text {
+  var kept = List<Text>(), is_in_hint = false
+  for line in played.lines() {
+    if line.starts_with("Hint: ") { is_in_hint = true }
+    if not is_in_hint {
+      kept.push(line)
+    } else if line.starts_with("> ") {
+      expect kept.last() == line
+      is_in_hint = false
+    }
+  }
+
+  "{kept.join("\n")}\n"
+}
+
+test "the owl's hints change nothing, and asking again repeats them" with scenarios {
+  with_game(() => {
+    nights = twelve_nights_of_pounces.split(',').map(pair => "pounce {pair}\n")
+    hinted = transcript("owl --seed 249", nights.map(night => "hint\nhint\n{night}").join(""))
+    expect without_hints(hinted) == transcript("owl --seed 249", nights.join(""))
+    for start in ["Hint: pounce ", "The hint's odds: "] {
+      lines = lines_with(hinted, start)
+      expect lines.size == 24 and lines.chunks(2).all(pair => pair[0] == pair[1])
+    }
+
+    // The last night's hint doesn't depend on the earlier ones.
+    late = transcript("owl --seed 249", "{nights[..11].join("")}hint")
+    expect lines_with(late, "Hint: ") == lines_with(hinted, "Hint: ").last_items(1)
   })
 }

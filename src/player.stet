@@ -5,6 +5,7 @@ import ./commands { Command }
 import ./game { Game, Side }
 import ./grid { Crossing }
 import ./help
+import ./hints { Dice }
 import ./moves { Route }
 import ./report
 import ./routing
@@ -69,7 +70,7 @@ fn ask(question: Str, state: Game, side: Side) -> Command {
   }
 }
 
-pub fn ask_pounces(state: Game) -> List<Crossing> {
+pub fn ask_pounces(state: Game, dice: Dice) -> List<Crossing> {
   claim if succeeds { moves.are_legal_pounces(state.field, result) }
   claim if succeeds {
     last ask returned typed and match typed {
@@ -95,6 +96,7 @@ pub fn ask_pounces(state: Game) -> List<Crossing> {
         Console.print("{fault}")
       }
       :pass => return []
+      :hint => Console.print(report.pounces_hint(hints.pounces(state, dice)))
       else => Console.print("An owl can only pounce or pass.")
     }
   }

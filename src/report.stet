@@ -1,5 +1,6 @@
 // Puts the state of the game, and each night's results, into words.
 import ./chart
+import ./computer { Choice }
 import ./game { Ending, Game, Night, Side }
 import ./grid { Crossing }
 import ./habits
@@ -88,7 +89,7 @@ pub fn dawn(state: Game) -> Text {
 }
 
 // Says which crossings came up most in a plan, given the crossings of each of its moves.
-pub fn odds(title: Str, plan: [List<Crossing>]) -> Text {
+fn chances(plan: [List<Crossing>]) -> Text {
   require not plan.is_empty()
 
   likeliest = grid.crossings()
@@ -96,9 +97,20 @@ pub fn odds(title: Str, plan: [List<Crossing>]) -> Text {
     .filter(((_, percent)) => percent > 0)
     .sorted_by(((_, percent)) => -percent)
     .map(((crossing, percent)) => "{crossing} {percent}%")
-  if likeliest.is_empty() { return "{title}: none." }
+  if likeliest.is_empty() { return "none." }
   ending = if likeliest.size > odds_listed { ", …" } else { "." }
-  "{title}: {likeliest.first_items(odds_listed).join(", ")}{ending}"
+  "{likeliest.first_items(odds_listed).join(", ")}{ending}"
+}
+
+// The computer's odds, at dawn.
+pub fn odds(title: Str, plan: [List<Crossing>]) -> Text { "{title}: {chances(plan)}" }
+
+fn pounce_command(pounces: [Crossing]) -> Text {
+  if pounces.is_empty() { "pass" } else { "pounce {names(pounces, " ")}" }
+}
+
+pub fn pounces_hint(hint: Choice<List<Crossing>>) -> Text {
+  "Hint: {pounce_command(hint.move)}\nThe hint's odds: {chances(hint.plan)}"
 }
 
 table story_of(ending: Ending) -> Str {

@@ -4,12 +4,13 @@ import ./computer
 import ./game { Game, Side }
 import ./grid { Crossing }
 import ./help
+import ./hints { Dice }
 import ./moves
 import ./player
 import ./report
 import ./tundra
 
-fn night_as_owl(edit state: Game, edit rng: Rng) {
+fn night_as_owl(edit state: Game, edit rng: Rng, dice: Dice) {
   proved require not state.has_dug
   claim if succeeds {
     not state.has_dug and state.nights.size == old state.nights.size + 1
@@ -24,11 +25,12 @@ fn night_as_owl(edit state: Game, edit rng: Rng) {
 
   claim never uses Stdin except [player.ask_pounces]
 
-  // Between the draw and the night, only `ask_pounces` prints, and it's given just the game as it
-  // was before the draw.
-  claim before player.ask_pounces(shown) {
+  // Between the draw and the night, only `ask_pounces` prints, and it's given just the game and the
+  // hints' dice as they were before the draw.
+  claim before player.ask_pounces(shown, given) {
     last computer.choose_routes(seen, _) returned _
       and identical(seen, shown)
+      and identical(given, dice)
       and after computer.choose_routes returned _ { Console.print never called }
   }
 
@@ -80,7 +82,7 @@ fn night_as_owl(edit state: Game, edit rng: Rng) {
   Console.print(report.maps(state, :owl))
   choice = computer.choose_routes(state, edit rng)
   walked = choice.plan.map(routes => moves.exposed_crossings(state.field, routes))
-  pounces = player.ask_pounces(state)
+  pounces = player.ask_pounces(state, dice)
   state.play_night(choice.move, pounces) catch _ { panic("both moves are legal") }
 
   Console.print(report.dawn(state))
@@ -156,7 +158,7 @@ fn night_as_lemmings(edit state: Game, edit rng: Rng) {
 pub fn play(side: Side, seed: Int) {
   // There's no way round the claims on a night: to draw, read or play a move, or to print.
   claim never uses computer.choose_routes except [night_as_owl]
-  claim never uses computer.choose_pounces except [night_as_lemmings]
+  claim never uses computer.choose_pounces except [night_as_lemmings, hints.pounces]
   claim never uses Stdin except [night_as_owl, night_as_lemmings]
   claim never uses Game.dig except [night_as_owl, night_as_lemmings]
   claim never uses Game.play_night except [night_as_owl, night_as_lemmings]
@@ -164,12 +166,12 @@ pub fn play(side: Side, seed: Int) {
   claim never uses Log
 
   // The game goes on just until the rules name a winner, and that's the verdict that it gives.
-  claim before night_as_owl(state, _) { side is :owl and state.ending() is none }
+  claim before night_as_owl(state, _, _) { side is :owl and state.ending() is none }
   claim before night_as_lemmings(state, _) { side is :lemmings and state.ending() is none }
   claim if succeeds { report.verdict called }
   claim before report.verdict(ending, told) {
     told == side and match side {
-      :owl => last night_as_owl(state, _) returned _ and state.ending() == ending
+      :owl => last night_as_owl(state, _, _) returned _ and state.ending() == ending
       :lemmings => last night_as_lemmings(state, _) returned _ and state.ending() == ending
     }
   }
@@ -179,9 +181,10 @@ pub fn play(side: Side, seed: Int) {
   Console.print(help.text(side))
   loop {
     Console.print(report.dusk(state))
+    dice = Dice.new(seed, state.tonight())
     match side {
       :lemmings => night_as_lemmings(edit state, edit rng)
-      :owl => night_as_owl(edit state, edit rng)
+      :owl => night_as_owl(edit state, edit rng, dice)
     }
 
     if state.ending() is some(ending) {

@@ -4,7 +4,7 @@ import ./helpers { at, line, no_certain_win, places }
 
 fn play_an_uncertain_night() -> u8 {
   var state = no_certain_win(), rng = random.new(1)
-  night_as_owl(edit state, edit rng) catch _ { panic("the player makes a move") }
+  night_as_owl(edit state, edit rng, Dice.new(1, 1)) catch _ { panic("the player makes a move") }
   night = state.nights.last() else panic("a night was played")
   Console.print("Sent: {night.trips.map(trip => trip.route)}")
   0
@@ -46,7 +46,7 @@ fn play_the_fourth_night() -> u8 {
   var state = fourth_night(), rng = random.new(seed.to_int() else panic("it's a number"))
   {
     if side == "owl" {
-      night_as_owl(edit state, edit rng)
+      night_as_owl(edit state, edit rng, Dice.new(0, 4))
     } else {
       night_as_lemmings(edit state, edit rng)
     }
@@ -60,7 +60,7 @@ fn play_the_fourth_night() -> u8 {
 test "all that's printed before dawn is the same, whatever the computer drew" with scenarios {
   scenarios.run(play_the_fourth_night, autostart: false, () => {
     (side, input) = each(
-      ("owl", "map\nhelp\npounce e3\npounce e2 e2\npounce e2 c3"),
+      ("owl", "map\nhelp\nhint\npounce e3\npounce e2 e2\npounce e2 c3"),
       ("lemmings", "pass\nmap\nhelp\nsend e2\nsend c5\nmap\nsend c1, g1, g5\ngo"),
     )
     var dusks = Set<Text>(), dawns = Set<Text>()
