@@ -95,6 +95,14 @@ pub fn choose_routes(state: Game, edit rng: Rng) -> Choice<List<Route>> {
   draw(plan, edit rng)
 }
 
+pub type Assurance = certain_win | safety
+
+// What every move in the lemmings' plan for tonight is sure of, wherever the owl pounces.
+pub fn assurance(state: Game) -> Assurance? {
+  if endgame.sure_routes(state.field, stakes(state).food_needed) is not none { return :certain_win }
+  if safe_haul(state) is none { none } else { :safety }
+}
+
 // The legal stretches that join a patch to the network with at most one bend.
 fn stretches_to_food(ground: Field) -> List<List<Crossing>> {
   var stretches = List<List<Crossing>>()

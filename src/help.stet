@@ -36,11 +36,17 @@ const lemming_commands = """
     go                send them off
   """
 
+const shared_commands = """
+    pass              skip a move
+    hint              see what the computer would do in your place
+    map, help, quit
+  """
+
 pub fn text(side: Side) -> Text {
   own_commands = match side {
     :owl => owl_commands
     :lemmings => lemming_commands
   }
 
-  "\n{rules()}\n\n{own_commands}\n  pass              skip a move\n  map, help, quit"
+  "\n{rules()}\n\n{own_commands}\n{shared_commands}"
 }

@@ -4,6 +4,7 @@ import random { Rng }
 import ./computer { Choice }
 import ./game { Game }
 import ./grid { Crossing }
+import ./moves { Route }
 
 // The random numbers for one night's hints. They're never those that the computer plays by.
 pub type Dice { rng: Rng }
@@ -13,6 +14,16 @@ pub fn Dice.new(seed: Int, night: Int) -> Dice {
   proved require night >= 1
 
   Dice { rng: random.stream(seed, night) }
+}
+
+pub fn stretch(state: Game, dice: Dice) -> List<Crossing>? uses nothing {
+  var rng = dice.rng
+  computer.choose_stretch(state, edit rng)
+}
+
+pub fn routes(state: Game, dice: Dice) -> Choice<List<Route>> uses nothing {
+  var rng = dice.rng
+  computer.choose_routes(state, edit rng)
 }
 
 pub fn pounces(state: Game, dice: Dice) -> Choice<List<Crossing>> uses nothing {

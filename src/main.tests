@@ -271,3 +271,73 @@ test "the owl's hints change nothing, and asking again repeats them" with scenar
     expect lines_with(late, "Hint: ") == lines_with(hinted, "Hint: ").last_items(1)
   })
 }
+
+test "the help lists hint" with scenarios {
+  with_game(() => {
+    expect transcript(each("owl", "lemmings"), "").contains("\n  hint  ")
+  })
+}
+
+test "the lemmings get a hint at each question, and their plan stands" with scenarios {
+  with_game(() => {
+    hinted =
+      transcript("lemmings --seed 1", "hint\ndig d3 a3 a2\nhint\nsend a2, d1, e4 e5\nhint\ngo")
+    [first, second, third] = lines_with(hinted, "Hint: ") else panic("three were asked for")
+    expect first.starts_with("Hint: dig ") and second.starts_with("Hint: send ") and third == second
+    expect hinted.count("The hint's odds: ") == 2 and not hinted.contains("wherever")
+    expect hinted.contains("The owl pounced on c3 and e4,")
+    expect without_hints(hinted)
+      == transcript("lemmings --seed 1", "dig d3 a3 a2\nsend a2, d1, e4 e5\ngo")
+  })
+}
+
+// The routes of a printed `send`, sorted.
+fn routes_in(line: Str) -> List<Text> {
+  (_, some(plan)) = line.cut_text(" (").0.cut_text("send ") else panic("the line has a send")
+  plan.split_text(", ").map(route => "{route}").sorted()
+}
+
+// What the lemmings type for some nights, each given as its dig and its plan.
+fn typed_nights(nights: [(Str, Str)]) -> Text {
+  nights.map(((dig, plan)) => "dig {dig}\nsend {plan}\ngo\n").join("")
+}
+
+test "with no food in reach, the hint is to pass" with scenarios {
+  with_game(() => {
+    played = transcript("lemmings --seed 1", "{"pass\n".repeat(5)}hint")
+    expect played.contains("Hint: pass\nThe hint's odds: none.\n> Where will you forage?")
+  })
+}
+
+test "on a lean night, the hint is safe and says so" with scenarios {
+  with_game(() => {
+    nights = typed_nights([("d3 b5", "b5, d1, c4"), ("d3 a4", "a4, b5, c4")])
+    played = transcript("lemmings --seed 40", "{nights}dig e5 d1\nhint")
+    expect routes_in(lines_with(played, "Hint: ")[0]) == ["e3-d3-d2-d1", "e3-d3-d4-c4", "e3-e4-e5"]
+    expect played.contains("unless 3 food gets home") and played.contains("""
+      The hint's odds: d2 100%, d4 100%, e4 100%.
+      That's safe tonight wherever the owl pounces.
+      > Where will you forage?
+      """)
+  })
+}
+
+test "a hint that's a certain win says so, and wins when it's typed back" with scenarios {
+  with_game(() => {
+    nights = typed_nights([
+      ("a4 d3", "a4, d1, b3"),
+      ("f5 d1", "a4, d1, b3"),
+      ("h4 c3", "c3 a4, h4, d1"),
+      ("i1 e3", "e2 i1, e2 g1, h4"),
+      ("a2 d5", "e2 i1, a2, e2 g1"),
+      ("d1 f5", "f2 i1, a2, d4 a4"),
+    ])
+    asked = transcript("lemmings --seed 291", "{nights}dig c5 e2\nhint")
+    hint = lines_with(asked, "Hint: ")[0]
+    expect asked.contains("67 of 70 food") and routes_in(hint).size == 3
+    expect lines_with(asked, "wherever") == ["That wins wherever the owl pounces."]
+
+    typed_back = "{nights}dig c5 e2\n{hint.trim_prefix("Hint: ")}\ngo"
+    expect transcript("lemmings --seed 291", typed_back).contains("You win!")
+  })
+}

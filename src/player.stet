@@ -102,7 +102,7 @@ pub fn ask_pounces(state: Game, dice: Dice) -> List<Crossing> {
   }
 }
 
-pub fn ask_stretch(state: Game) -> List<Crossing>? {
+pub fn ask_stretch(state: Game, dice: Dice) -> List<Crossing>? {
   claim if succeeds and result is some(stretch) { state.field.is_legal_stretch(stretch) }
   claim if succeeds {
     last ask returned typed and match typed {
@@ -120,6 +120,7 @@ pub fn ask_stretch(state: Game) -> List<Crossing>? {
         Console.print("{fault}")
       }
       :pass => return none
+      :hint => Console.print(report.stretch_hint(hints.stretch(state, dice)))
       else => Console.print("The night begins with digging, so dig or pass.")
     }
   }
@@ -140,7 +141,7 @@ fn plan_routes(state: Game, plan: Str) -> List<Route> {
 }
 
 // The program fills in the way between a player's stops, so it shows the routes before they go.
-pub fn ask_routes(state: Game) -> List<Route> {
+pub fn ask_routes(state: Game, dice: Dice) -> List<Route> {
   claim if succeeds { moves.are_legal_routes(state.field, result) }
 
   // Each `send` is planned, and `go` sends the latest plan, unless that was refused.
@@ -185,6 +186,7 @@ pub fn ask_routes(state: Game) -> List<Route> {
         Console.print("Plan your routes with send first.")
       }
       :pass => return []
+      :hint => Console.print(report.routes_hint(state, hints.routes(state, dice)))
       else => Console.print("It's time to forage, so send or pass.")
     }
   }

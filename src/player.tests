@@ -2,7 +2,7 @@ import server/scenarios { run_command }
 import ./helpers { small_field }
 
 fn forage() -> u8 {
-  routes = ask_routes(Game.new(small_field())) catch _ { return 0 }
+  routes = ask_routes(Game.new(small_field()), Dice.new(1, 1)) catch _ { return 0 }
   Console.print("Sent to {report.names(routes.map(moves.destination), " ")}")
   0
 }
@@ -20,6 +20,7 @@ table Line    | text: Str             | plan: Str {
   no_stops    | "send"                | "dropped"
   blank       | ""                    | "kept"
   map         | "map"                 | "kept"
+  hint        | "hint"                | "kept"
   unknown     | "og"                  | "kept"
   late_dig    | "dig e3 e5"           | "kept"
   bad_dig     | "dig z9"              | "kept"

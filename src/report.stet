@@ -1,10 +1,10 @@
 // Puts the state of the game, and each night's results, into words.
 import ./chart
-import ./computer { Choice }
+import ./computer { Assurance, Choice }
 import ./game { Ending, Game, Night, Side }
 import ./grid { Crossing }
 import ./habits
-import ./moves { Trip }
+import ./moves { Route, Trip }
 
 const habits_listed = 3
 const odds_listed = 6
@@ -105,12 +105,40 @@ fn chances(plan: [List<Crossing>]) -> Text {
 // The computer's odds, at dawn.
 pub fn odds(title: Str, plan: [List<Crossing>]) -> Text { "{title}: {chances(plan)}" }
 
+// A command names every crossing of its move, which leaves no way for the program to fill in.
+fn dig_command(stretch: List<Crossing>?) -> Text {
+  if stretch is some(line) { "dig {names(line, "-")}" } else { "pass" }
+}
+
+fn send_command(routes: [Route]) -> Text {
+  if routes.is_empty() { return "pass" }
+  "send {routes.map(route => names(route, "-")).join(", ")}"
+}
+
 fn pounce_command(pounces: [Crossing]) -> Text {
   if pounces.is_empty() { "pass" } else { "pounce {names(pounces, " ")}" }
 }
 
+pub fn stretch_hint(stretch: List<Crossing>?) -> Text { "Hint: {dig_command(stretch)}" }
+
+table promise_of(assurance: Assurance) -> Str {
+  :certain_win => "That wins wherever the owl pounces."
+  :safety      => "That's safe tonight wherever the owl pounces."
+}
+
+pub fn routes_hint(state: Game, hint: Choice<List<Route>>) -> Text {
+  walked = hint.plan.map(routes => moves.exposed_crossings(state.field, routes))
+  text = drawn_hint(send_command(hint.move), walked)
+  assurance = computer.assurance(state) else return text
+  "{text}\n{promise_of(assurance)}"
+}
+
 pub fn pounces_hint(hint: Choice<List<Crossing>>) -> Text {
-  "Hint: {pounce_command(hint.move)}\nThe hint's odds: {chances(hint.plan)}"
+  drawn_hint(pounce_command(hint.move), hint.plan)
+}
+
+fn drawn_hint(command: Str, plan: [List<Crossing>]) -> Text {
+  "Hint: {command}\nThe hint's odds: {chances(plan)}"
 }
 
 table story_of(ending: Ending) -> Str {

@@ -89,7 +89,7 @@ fn night_as_owl(edit state: Game, edit rng: Rng, dice: Dice) {
   Console.print(report.odds("The lemmings' odds were", walked))
 }
 
-fn night_as_lemmings(edit state: Game, edit rng: Rng) {
+fn night_as_lemmings(edit state: Game, edit rng: Rng, dice: Dice) {
   proved require not state.has_dug
   claim if succeeds {
     not state.has_dug and state.nights.size == old state.nights.size + 1
@@ -105,11 +105,12 @@ fn night_as_lemmings(edit state: Game, edit rng: Rng) {
 
   claim never uses Stdin except [player.ask_stretch, player.ask_routes]
 
-  // Between the draw and the night, only `ask_routes` prints, and it's given just the game as it
-  // was before the draw.
-  claim before player.ask_routes(shown) {
+  // Between the draw and the night, only `ask_routes` prints, and it's given just the game and the
+  // hints' dice as they were before the draw.
+  claim before player.ask_routes(shown, given) {
     last computer.choose_pounces(seen, _) returned _
       and identical(seen, shown)
+      and identical(given, dice)
       and after computer.choose_pounces returned _ { Console.print never called }
   }
 
@@ -142,13 +143,13 @@ fn night_as_lemmings(edit state: Game, edit rng: Rng) {
   }
 
   Console.print(report.maps(state, :lemmings))
-  if player.ask_stretch(state) is some(stretch) {
+  if player.ask_stretch(state, dice) is some(stretch) {
     state.dig(stretch) catch _ { panic("the player is asked until the stretch is legal") }
     Console.print(report.maps(state, :lemmings))
   }
 
   choice = computer.choose_pounces(state, edit rng)
-  routes = player.ask_routes(state)
+  routes = player.ask_routes(state, dice)
   state.play_night(routes, choice.move) catch _ { panic("both moves are legal") }
 
   Console.print(report.dawn(state))
@@ -157,7 +158,7 @@ fn night_as_lemmings(edit state: Game, edit rng: Rng) {
 
 pub fn play(side: Side, seed: Int) {
   // There's no way round the claims on a night: to draw, read or play a move, or to print.
-  claim never uses computer.choose_routes except [night_as_owl]
+  claim never uses computer.choose_routes except [night_as_owl, hints.routes]
   claim never uses computer.choose_pounces except [night_as_lemmings, hints.pounces]
   claim never uses Stdin except [night_as_owl, night_as_lemmings]
   claim never uses Game.dig except [night_as_owl, night_as_lemmings]
@@ -167,12 +168,12 @@ pub fn play(side: Side, seed: Int) {
 
   // The game goes on just until the rules name a winner, and that's the verdict that it gives.
   claim before night_as_owl(state, _, _) { side is :owl and state.ending() is none }
-  claim before night_as_lemmings(state, _) { side is :lemmings and state.ending() is none }
+  claim before night_as_lemmings(state, _, _) { side is :lemmings and state.ending() is none }
   claim if succeeds { report.verdict called }
   claim before report.verdict(ending, told) {
     told == side and match side {
       :owl => last night_as_owl(state, _, _) returned _ and state.ending() == ending
-      :lemmings => last night_as_lemmings(state, _) returned _ and state.ending() == ending
+      :lemmings => last night_as_lemmings(state, _, _) returned _ and state.ending() == ending
     }
   }
 
@@ -183,7 +184,7 @@ pub fn play(side: Side, seed: Int) {
     Console.print(report.dusk(state))
     dice = Dice.new(seed, state.tonight())
     match side {
-      :lemmings => night_as_lemmings(edit state, edit rng)
+      :lemmings => night_as_lemmings(edit state, edit rng, dice)
       :owl => night_as_owl(edit state, edit rng, dice)
     }
 

@@ -44,11 +44,12 @@ fn fourth_night() -> Game {
 fn play_the_fourth_night() -> u8 {
   [side, seed] = Env.args() else panic("the test gives a side and a seed")
   var state = fourth_night(), rng = random.new(seed.to_int() else panic("it's a number"))
+  dice = Dice.new(0, 4)  // The hints' dice stay the same, so that only the computer's draw varies.
   {
     if side == "owl" {
-      night_as_owl(edit state, edit rng, Dice.new(0, 4))
+      night_as_owl(edit state, edit rng, dice)
     } else {
-      night_as_lemmings(edit state, edit rng)
+      night_as_lemmings(edit state, edit rng, dice)
     }
   } catch _ {
     panic("the player makes a move")
@@ -61,7 +62,7 @@ test "all that's printed before dawn is the same, whatever the computer drew" wi
   scenarios.run(play_the_fourth_night, autostart: false, () => {
     (side, input) = each(
       ("owl", "map\nhelp\nhint\npounce e3\npounce e2 e2\npounce e2 c3"),
-      ("lemmings", "pass\nmap\nhelp\nsend e2\nsend c5\nmap\nsend c1, g1, g5\ngo"),
+      ("lemmings", "hint\npass\nmap\nhelp\nhint\nsend e2\nsend c5\nmap\nhint\nsend c1, g1, g5\ngo"),
     )
     var dusks = Set<Text>(), dawns = Set<Text>()
     for seed in 0..6 {
