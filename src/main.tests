@@ -69,7 +69,7 @@ test "the lemmings dig, change their minds, and go" with scenarios {
     expect played.contains("Food in reach: a2 (7), ")
     expect dusk.contains("routes)\n  e3-d3-c3-b3-a3-a2\n  e3-d3-d2-d1\n> Ready?")
     expect dawn.contains("e3-d3-c3-b3-a3-a2") and dawn.contains("e3-d3-d2-d1")
-    expect not dawn.contains("-g4")
+    expect not dawn.cut_text("Most food: ").0.contains("-g4")
   })
 }
 
@@ -339,5 +339,45 @@ test "a hint that's a certain win says so, and wins when it's typed back" with s
 
     typed_back = "{nights}dig c5 e2\n{hint.trim_prefix("Hint: ")}\ngo"
     expect transcript("lemmings --seed 291", typed_back).contains("You win!")
+  })
+}
+
+test "routes whose figures print as the best's do are called the best" with scenarios {
+  with_game(() => {
+    expect transcript("lemmings --seed 1", "dig d3 a3 a2\nsend a2, d1, e4 e5\ngo").contains("""
+      The owl's odds were: e4 45%, f4 45%, d2 43%, b3 23%, c3 22%, a3 20%.
+      Against those odds, your move could expect 6.8 food and 1.5 catches.
+      Most food: yours.
+      """)
+  })
+}
+
+test "dawn names the routes that could expect the most food" with scenarios {
+  with_game(() => {
+    played = transcript("lemmings --seed 1", "dig d3 a3 a2\nsend a2\ngo")
+    best = lines_with(played, "Most food: ")[0]
+    expect played.contains("your move could expect 2.4 food and 0.7 catches.\n{best}")
+    expect routes_in(best) == ["e3-d3-c3-b3-a3-a2", "e3-d3-d2-d1", "e3-f3-f4-g4"]
+    expect best.ends_with(" (6.8 food, 1.5 catches).")
+  })
+}
+
+test "lemmings who pass get a reckoning too" with scenarios {
+  with_game(() => {
+    played = transcript("lemmings --seed 1", "pass\n".repeat(6))
+    best = lines_with(played, "Most food: ")
+    expect played.count("your move could expect 0.0 food and 0.0 catches.") == 3
+    expect routes_in(best[0]) == ["e3-d3-d2-d1", "e3-e4-e5", "e3-f3-f4-g4"]
+    expect best[0].ends_with(" (4.0 food, 2.0 catches).")
+    expect best[1..] == ["Most food: yours.", "Most food: yours."]
+  })
+}
+
+test "when the only way left is sure to be struck, the best move is to pass" with scenarios {
+  with_game(() => {
+    expect transcript("lemmings --seed 1", "pass\npass\npass\nsend d1\ngo").contains("""
+      Against those odds, your move could expect 0.0 food and 1.0 catches.
+      Most food: pass (0.0 food, 0.0 catches).
+      """)
   })
 }

@@ -5,6 +5,7 @@ import ./game { Ending, Game, Night, Side }
 import ./grid { Crossing }
 import ./habits
 import ./moves { Route, Trip }
+import ./reckoning { Outlook, Reckoning }
 
 const habits_listed = 3
 const odds_listed = 6
@@ -139,6 +140,22 @@ pub fn pounces_hint(hint: Choice<List<Crossing>>) -> Text {
 
 fn drawn_hint(command: Str, plan: [List<Crossing>]) -> Text {
   "Hint: {command}\nThe hint's odds: {chances(plan)}"
+}
+
+fn figure(tenths: Int) -> Text { "{tenths / 10}.{tenths % 10}" }
+
+fn expectation(outlook: Outlook) -> Text {
+  "could expect {figure(outlook.food_tenths)} food and {figure(outlook.catch_tenths)} catches"
+}
+
+fn comparison(own: Outlook, title: Str, command: Str, best: Outlook) -> Text {
+  figures = "{figure(best.food_tenths)} food, {figure(best.catch_tenths)} catches"
+  named = if best == own { "yours" } else { "{command} ({figures})" }
+  "Against those odds, your move {expectation(own)}.\n{title}: {named}."
+}
+
+pub fn routes_reckoning(reckoned: Reckoning<List<Route>>) -> Text {
+  comparison(reckoned.own, "Most food", send_command(reckoned.best_move), reckoned.best)
 }
 
 table story_of(ending: Ending) -> Str {

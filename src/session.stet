@@ -7,6 +7,7 @@ import ./help
 import ./hints { Dice }
 import ./moves
 import ./player
+import ./reckoning
 import ./report
 import ./tundra
 
@@ -150,10 +151,12 @@ fn night_as_lemmings(edit state: Game, edit rng: Rng, dice: Dice) {
 
   choice = computer.choose_pounces(state, edit rng)
   routes = player.ask_routes(state, dice)
+  reckoned = reckoning.of_routes(state.field, routes, choice.plan)
   state.play_night(routes, choice.move) catch _ { panic("both moves are legal") }
 
   Console.print(report.dawn(state))
   Console.print(report.odds("The owl's odds were", choice.plan))
+  Console.print(report.routes_reckoning(reckoned))
 }
 
 pub fn play(side: Side, seed: Int) {

@@ -89,7 +89,7 @@ fn expect_odds<Move>(played: Str, plan: [Move], has_crossing: fn(Move, Crossing)
   }
 
   ending = if chances.size > 6 { ", …" } else { "." }
-  expect played.cut_text("odds were: ").1 == "{chances.first_items(6).join(", ")}{ending}\n"
+  expect played.contains("odds were: {chances.first_items(6).join(", ")}{ending}\n")
 }
 
 test "the owl's printed odds are those of the plan that it drew from" with scenarios {
