@@ -171,12 +171,16 @@ test "the lemmings take a certain win when the owl is one catch short" with scen
   })
 }
 
-// Plays the owl, with a comma between one night's pounces and the next's. Returns what's printed
-// from the last of those dawns on.
+// Plays the owl, with a comma between one night's pounces and the next's.
+fn as_owl(seed: Int, pounces: Str) -> Text {
+  transcript("owl --seed {seed}", pounces.split(',').map(pair => "pounce {pair}\n").join(""))
+}
+
+// What's printed from the dawn after the last of the pounces on.
 fn last_dawn(seed: Int, pounces: Str) -> Text {
-  nights = pounces.split(',').map(pair => "pounce {pair}")
-  played = transcript("owl --seed {seed}", nights.join("\n"))
-  played.split_text("── Dawn ──\n").get(nights.size) else panic("the game lasts that long")
+  nights = pounces.split(',').count()
+  played = as_owl(seed, pounces)
+  played.split_text("── Dawn ──\n").get(nights) else panic("the game lasts that long")
 }
 
 test "on a lean night, a forager gets home and the pups eat" with scenarios {
@@ -379,5 +383,36 @@ test "when the only way left is sure to be struck, the best move is to pass" wit
       Against those odds, your move could expect 0.0 food and 1.0 catches.
       Most food: pass (0.0 food, 0.0 catches).
       """)
+  })
+}
+
+test "dawn names the pounces that could expect the most catches" with scenarios {
+  with_game(() => {
+    played = as_owl(80, "f2 g3, g3 g5, f2 g5")
+    expect lines_with(played, "could expect") == [
+      "Against those odds, your move could expect 5.2 food and 2.2 catches.",
+      "Against those odds, your move could expect 5.0 food and 1.8 catches.",
+      "Against those odds, your move could expect 7.6 food and 1.6 catches.",
+    ]
+    best = lines_with(played, "Most catches: ")
+    expect best[0] == "Most catches: yours."
+    expect best[1].ends_with(" (4.8 food, 2.0 catches).")
+    expect ["c3", "c4"].any(
+      other => best[2] == "Most catches: pounce f2 {other} (7.8 food, 1.8 catches)."
+    )
+    expect lines_with(played, "Most predictable: ").last()
+      == "Most predictable: f2 (2 of 3 nights, 2 caught), g3 (2 of 3 nights, 2 caught), "
+        + "g5 (2 of 3 nights, 3 caught)"
+  })
+}
+
+test "1.65 catches are rounded up, and even a certain win is reckoned" with scenarios {
+  with_game(() => {
+    dawns = as_owl(249, twelve_nights_of_pounces).split_text("── Dawn ──").map(dawn => "{dawn}")
+    expect dawns[1].contains("""
+      Against those odds, your move could expect 6.6 food and 1.3 catches.
+      Most catches: pounce d2 f4 (7.0 food, 1.7 catches).
+      """)
+    expect dawns[12].contains("could expect 5.0 food and 2.0 catches.\nMost catches: yours.\n")
   })
 }

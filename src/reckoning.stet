@@ -74,3 +74,50 @@ pub fn of_routes(field: Field, routes: [Route], plan: [List<Crossing>]) -> Recko
     best_move: team.map(prospect => prospect.route),
   }
 }
+
+// A forager in the lemmings' plan.
+data Quarry { walked: Footprint, load: Int }
+
+fn totals_past(pounces: [Crossing], teams: [List<Quarry>]) -> Totals {
+  covered = Footprint.of(pounces)
+  Totals {
+    food: teams.sum(team => team.sum(quarry => if covered.meets(quarry.walked) {
+      0
+    } else {
+      quarry.load
+    })),
+    catches: teams.sum(team => team.count(quarry => covered.meets(quarry.walked))),
+  }
+}
+
+// All of the owl's legal moves, with each pair in just one order.
+fn legal_pounces(field: Field) -> List<List<Crossing>> {
+  open = grid.crossings().filter(crossing => moves.pounces_fault(field, [crossing]) is none)
+  var all: List<List<Crossing>> = [[]]
+  for i, second in open {
+    all.push([second])
+    for first in open[..i] { all.push([first, second]) }
+  }
+
+  all
+}
+
+// The best pounces could expect the most catches, and of those that could, the least food.
+pub fn of_pounces(
+  field: Field,
+  pounces: [Crossing],
+  plan: [List<Route>],
+) -> Reckoning<List<Crossing>> {
+  teams = plan.map(routes => {
+    routes.map(route => Quarry { walked: Footprint.of(route), load: load_from(field, route) })
+  })
+
+  candidates = legal_pounces(field).map(move => (move, totals_past(move, teams)))
+  (best_move, best) = candidates.max_by(((_, totals)) => (totals.catches, -totals.food))
+    else panic("the owl can always pass")
+  Reckoning {
+    own: totals_past(pounces, teams).averaged(plan.size),
+    best: best.averaged(plan.size),
+    best_move,
+  }
+}

@@ -73,3 +73,25 @@ test "of two patches that could expect the same food, the best routes take the s
   expect reckoning.own == Outlook { food_tenths: 40, catch_tenths: 2 }
   expect reckoning.best == Outlook { food_tenths: 120, catch_tenths: 0 }
 }
+
+type Picks = List<u16> where 1 <= it.size <= 12
+
+test "no legal pounces could expect more than the best" (corners: [Crossing; 3], picks: Picks) {
+  var field = small_field()
+  field.dig(grid.line_through(corners))
+  teams = legal_teams(field)
+  plan = picks.map(pick => teams[pick % teams.size])
+
+  named = of_pounces(field, [], plan)
+  best = refereed(field, plan.map(routes => (routes, named.best_move)))
+  expect moves.pounces_fault(field, named.best_move) is none
+  expect named.best == best.averaged(plan.size)
+  expect of_pounces(field, named.best_move, plan).own == named.best
+  open = open_to_the_owl(field)
+  for first in open {
+    for second in open {
+      other = refereed(field, plan.map(routes => (routes, [first, second])))
+      expect (other.catches, -other.food) <= (best.catches, -best.food)
+    }
+  }
+}

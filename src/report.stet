@@ -158,6 +158,10 @@ pub fn routes_reckoning(reckoned: Reckoning<List<Route>>) -> Text {
   comparison(reckoned.own, "Most food", send_command(reckoned.best_move), reckoned.best)
 }
 
+pub fn pounces_reckoning(reckoned: Reckoning<List<Crossing>>) -> Text {
+  comparison(reckoned.own, "Most catches", pounce_command(reckoned.best_move), reckoned.best)
+}
+
 table story_of(ending: Ending) -> Str {
   :store_filled => "The store will last until the thaw, and the owl flies south."
   :hunted_out   => "Too few foragers are left, and the tunnels fall silent."

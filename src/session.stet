@@ -84,10 +84,12 @@ fn night_as_owl(edit state: Game, edit rng: Rng, dice: Dice) {
   choice = computer.choose_routes(state, edit rng)
   walked = choice.plan.map(routes => moves.exposed_crossings(state.field, routes))
   pounces = player.ask_pounces(state, dice)
+  reckoned = reckoning.of_pounces(state.field, pounces, choice.plan)
   state.play_night(choice.move, pounces) catch _ { panic("both moves are legal") }
 
   Console.print(report.dawn(state))
   Console.print(report.odds("The lemmings' odds were", walked))
+  Console.print(report.pounces_reckoning(reckoned))
 }
 
 fn night_as_lemmings(edit state: Game, edit rng: Rng, dice: Dice) {
