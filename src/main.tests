@@ -416,3 +416,24 @@ test "1.65 catches are rounded up, and even a certain win is reckoned" with scen
     expect dawns[12].contains("could expect 5.0 food and 2.0 catches.\nMost catches: yours.\n")
   })
 }
+
+test "the winter's line adds up the dawns, just before the verdict" with scenarios {
+  with_game(() => {
+    expect as_owl(249, twelve_nights_of_pounces).contains("""
+      Over the winter, your moves could expect 70.9 food and 16.0 catches. It came to 74 and 13.
+      The store will last until the thaw
+      """)
+    expect transcript("lemmings --seed 1", "pass\n".repeat(6)).contains("""
+      Over the winter, your moves could expect 0.0 food and 0.0 catches. It came to 0 and 0.
+      The store is empty.
+      """)
+  })
+}
+
+test "quitting prints no line about the winter" with scenarios {
+  with_game(() => {
+    played =
+      transcript("owl --seed 80", "pounce f2 g3\npounce g3 g5\npounce f2 g5\n{each("quit", "")}")
+    expect played.contains("Night 4 of") and not played.contains("Over the winter")
+  })
+}

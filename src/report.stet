@@ -162,6 +162,17 @@ pub fn pounces_reckoning(reckoned: Reckoning<List<Crossing>>) -> Text {
   comparison(reckoned.own, "Most catches", pounce_command(reckoned.best_move), reckoned.best)
 }
 
+// Takes the outlook for the player's move on each night.
+pub fn winter(state: Game, outlooks: [Outlook]) -> Text {
+  total = Outlook {
+    food_tenths: outlooks.sum(outlook => outlook.food_tenths),
+    catch_tenths: outlooks.sum(outlook => outlook.catch_tenths),
+  }
+
+  "Over the winter, your moves {expectation(total)}. "
+    + "It came to {state.deliveries()} and {state.catches()}."
+}
+
 table story_of(ending: Ending) -> Str {
   :store_filled => "The store will last until the thaw, and the owl flies south."
   :hunted_out   => "Too few foragers are left, and the tunnels fall silent."

@@ -7,11 +7,12 @@ import ./help
 import ./hints { Dice }
 import ./moves
 import ./player
-import ./reckoning
+import ./reckoning { Outlook }
 import ./report
 import ./tundra
 
-fn night_as_owl(edit state: Game, edit rng: Rng, dice: Dice) {
+// Returns what the player's move could expect.
+fn night_as_owl(edit state: Game, edit rng: Rng, dice: Dice) -> Outlook {
   proved require not state.has_dug
   claim if succeeds {
     not state.has_dug and state.nights.size == old state.nights.size + 1
@@ -90,9 +91,11 @@ fn night_as_owl(edit state: Game, edit rng: Rng, dice: Dice) {
   Console.print(report.dawn(state))
   Console.print(report.odds("The lemmings' odds were", walked))
   Console.print(report.pounces_reckoning(reckoned))
+  reckoned.own
 }
 
-fn night_as_lemmings(edit state: Game, edit rng: Rng, dice: Dice) {
+// Returns what the player's move could expect.
+fn night_as_lemmings(edit state: Game, edit rng: Rng, dice: Dice) -> Outlook {
   proved require not state.has_dug
   claim if succeeds {
     not state.has_dug and state.nights.size == old state.nights.size + 1
@@ -159,6 +162,7 @@ fn night_as_lemmings(edit state: Game, edit rng: Rng, dice: Dice) {
   Console.print(report.dawn(state))
   Console.print(report.odds("The owl's odds were", choice.plan))
   Console.print(report.routes_reckoning(reckoned))
+  reckoned.own
 }
 
 pub fn play(side: Side, seed: Int) {
@@ -184,17 +188,20 @@ pub fn play(side: Side, seed: Int) {
 
   var rng = random.new(seed)
   var state = Game.new(tundra.new_field(edit rng))
+  var outlooks = List<Outlook>()
   Console.print(help.text(side))
   loop {
     Console.print(report.dusk(state))
     dice = Dice.new(seed, state.tonight())
-    match side {
+    outlook = match side {
       :lemmings => night_as_lemmings(edit state, edit rng, dice)
       :owl => night_as_owl(edit state, edit rng, dice)
     }
 
+    outlooks.push(outlook)
     if state.ending() is some(ending) {
       Console.print(report.maps(state, side))
+      Console.print(report.winter(state, outlooks))
       Console.print(report.verdict(ending, side))
       return
     }

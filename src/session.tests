@@ -4,7 +4,10 @@ import ./helpers { at, line, no_certain_win, places }
 
 fn play_an_uncertain_night() -> u8 {
   var state = no_certain_win(), rng = random.new(1)
-  night_as_owl(edit state, edit rng, Dice.new(1, 1)) catch _ { panic("the player makes a move") }
+  _ = night_as_owl(edit state, edit rng, Dice.new(1, 1)) catch _ {
+    panic("the player makes a move")
+  }
+
   night = state.nights.last() else panic("a night was played")
   Console.print("Sent: {night.trips.map(trip => trip.route)}")
   0
@@ -45,7 +48,7 @@ fn play_the_fourth_night() -> u8 {
   [side, seed] = Env.args() else panic("the test gives a side and a seed")
   var state = fourth_night(), rng = random.new(seed.to_int() else panic("it's a number"))
   dice = Dice.new(0, 4)  // The hints' dice stay the same, so that only the computer's draw varies.
-  {
+  _ = {
     if side == "owl" {
       night_as_owl(edit state, edit rng, dice)
     } else {
