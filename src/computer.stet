@@ -136,10 +136,17 @@ pub fn choose_stretch(state: Game, edit rng: Rng) -> List<Crossing>? {
   if direct.is_empty() { return none }
   rng.shuffle(edit direct)
   candidates = List.filled_by(stretches_tried, i => lengthened(direct[i % direct.size], edit rng))
+
+  // A well-dug field has thousands of routes to list, but most of its stretches open the same
+  // steps.
+  var planners = Map<List<List<Crossing>>, Planner>()
   merits = candidates.map(stretch => {
     var dug = copy state.field
     dug.dig(stretch)
-    var planner = Planner.new(dug, stakes(state), edit rng)
+    network = grid.crossings().map(crossing => dug.exits(crossing))
+    var planner =
+      copy planners.get_or_insert_by(network, () => Planner.unshuffled(dug, stakes(state)))
+    planner.shuffle(edit rng)
     (planner.plan(rounds_per_stretch).score, dug.reachable().size)
   })
 

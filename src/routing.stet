@@ -101,7 +101,7 @@ fn first_gap(exits: [List<Crossing>], route: Route, stops: [Crossing]) -> Gap? {
 
 // Lists the routes to food that are worth considering, shortest first. One is left out only if
 // another reaches the same patch and is exposed nowhere else, so a best reply is always among them.
-pub fn sensible_trails(field: Field) -> List<Trail> {
+pub simd fn sensible_trails(field: Field) -> List<Trail> {
   claim every trail in result {
     trail.is_true_to(field) and moves.is_walkable(field, trail.route)
   }

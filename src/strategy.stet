@@ -21,7 +21,8 @@ fn Stakes.gain(self, food: Food) -> Int {
 }
 
 // A route that a forager could take. `hits` counts the owl's moves so far that would catch it.
-data Errand { trail: Frozen<Trail>, hits: Int = 0 }
+// `exposed` is the trail's, and is kept at hand because every round reads it.
+data Errand { trail: Frozen<Trail>, exposed: Footprint, hits: Int = 0 }
 
 // All the ways to one patch.
 data Target { gain: Int, errands: List<Errand> }
@@ -51,7 +52,6 @@ pub data Plans {
   score: F64 = 0.0,  // The most that the lemmings can expect against the owl's plan.
 }
 
-// Ties go to whichever move comes first, so the moves are shuffled.
 pub fn Planner.new(field: Field, stakes: Stakes, edit rng: Rng) -> Planner {
   claim every routes: List<Route> {
     if result.allows(routes) and stakes.sure_food is some(food) {
@@ -59,13 +59,18 @@ pub fn Planner.new(field: Field, stakes: Stakes, edit rng: Rng) -> Planner {
     }
   }
 
+  var planner = Planner.unshuffled(field, stakes)
+  planner.shuffle(edit rng)
+  planner
+}
+
+pub fn Planner.unshuffled(field: Field, stakes: Stakes) -> Planner {
   trails = endgame.trails_to_food(field, stakes.sure_food else 0)
   var targets = List<Target>()
   for site, patch in field.patches {
-    var errands = trails
+    errands = trails
       .filter(trail => moves.destination(trail.route) == site)
-      .map(trail => Errand { trail: Frozen.of(trail) })
-    rng.shuffle(edit errands)
+      .map(trail => Errand { trail: Frozen.of(trail), exposed: trail.exposed })
     targets.push(Target { gain: stakes.gain(patch.food), errands })
   }
 
@@ -73,11 +78,16 @@ pub fn Planner.new(field: Field, stakes: Stakes, edit rng: Rng) -> Planner {
     trails.any(trail => trail.exposed.meets(Footprint.of([crossing])))
   })
 
-  var ambushes = combinations(worth_watching, min(moves.max_pounces, worth_watching.size))
+  ambushes = combinations(worth_watching, min(moves.max_pounces, worth_watching.size))
     .map(pounces => Ambush { pounces, covered: Footprint.of(pounces) })
-  rng.shuffle(edit targets)
-  rng.shuffle(edit ambushes)
   Planner { field: proof_only(field), stakes, targets, ambushes }
+}
+
+// Ties go to whichever move comes first, so the moves are shuffled.
+pub fn Planner.shuffle(edit self, edit rng: Rng) {
+  for edit target in @targets { rng.shuffle(edit target.errands) }
+  rng.shuffle(edit @targets)
+  rng.shuffle(edit @ambushes)
 }
 
 fn combinations(crossings: [Crossing], count: Int) -> List<List<Crossing>> {
@@ -95,9 +105,7 @@ pub fn Planner.expect_pounces(edit self, pounces: [Crossing], weight: Int) {
   covered = Footprint.of(pounces)
   @owl_moves += weight
   for edit target in @targets {
-    for edit errand in target.errands {
-      if errand.trail.exposed.meets(covered) { errand.hits += weight }
-    }
+    for edit errand in target.errands { errand.hits += weight * Int(errand.exposed.meets(covered)) }
   }
 }
 
@@ -109,9 +117,7 @@ pub fn Planner.expect_trip(edit self, trip: Trip, weight: Int) {
 fn Planner.expect_route(edit self, route: Route, gain: Int, weight: Int) {
   walked = Footprint.of(route)
   loss = (gain + @stakes.life_cost) * weight
-  for edit ambush in @ambushes {
-    if ambush.covered.meets(walked) { ambush.spoils += loss }
-  }
+  for edit ambush in @ambushes { ambush.spoils += loss * Int(ambush.covered.meets(walked)) }
 }
 
 // The owl's best reply to all the routes that it expects.
