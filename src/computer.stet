@@ -39,6 +39,7 @@ fn stakes(state: Game) -> Stakes {
 }
 
 pub fn choose_pounces(state: Game, edit rng: Rng) -> Choice<List<Crossing>> {
+  claim every pounces in result.plan { moves.are_legal_pounces(state.field, pounces) }
   claim result.plan.has(result.move)
 
   var planner = Planner.new(state.field, stakes(state), edit rng)
@@ -78,6 +79,7 @@ fn safe_haul(state: Game) -> Int? {
 }
 
 pub fn choose_routes(state: Game, edit rng: Rng) -> Choice<List<Route>> {
+  claim every routes in result.plan { moves.are_legal_routes(state.field, routes) }
   claim every routes in result.plan { not state.passes_up_a_win(routes) }
   claim every routes in result.plan { not state.passes_up_safety(routes) }
   claim result.plan.has(result.move)
@@ -105,6 +107,8 @@ pub fn assurance(state: Game) -> Assurance? {
 
 // The legal stretches that join a patch to the network with at most one bend.
 fn stretches_to_food(ground: Field) -> List<List<Crossing>> {
+  claim every stretch in result { ground.is_legal_stretch(stretch) }
+
   var stretches = List<List<Crossing>>()
   for start in ground.reachable() {
     for site, _ in ground.patches {
@@ -121,6 +125,10 @@ fn stretches_to_food(ground: Field) -> List<List<Crossing>> {
 // Spends a stretch's spare steps at random, on either end. That finds the digs that open a second
 // route, or clear a collapse on the way.
 fn lengthened(take stretch: List<Crossing>, edit rng: Rng) -> List<Crossing> {
+  claim every ground: Field {
+    if ground.is_legal_stretch(old stretch) { ground.is_legal_stretch(result) }
+  }
+
   while stretch.size <= field.max_stretch_steps {
     if rng.chance(0.5) { stretch.reverse() }
     onward = stretch[stretch.size - 1].neighbors().filter(next => not stretch.has(next))
@@ -132,6 +140,8 @@ fn lengthened(take stretch: List<Crossing>, edit rng: Rng) -> List<Crossing> {
 
 // Picks the stretch that makes tonight best for the lemmings, and on a tie, the larger network.
 pub fn choose_stretch(state: Game, edit rng: Rng) -> List<Crossing>? {
+  claim if result is some(stretch) { state.field.is_legal_stretch(stretch) }
+
   var direct = stretches_to_food(state.field)
   if direct.is_empty() { return none }
   rng.shuffle(edit direct)

@@ -17,16 +17,23 @@ pub fn Dice.new(seed: Int, night: Int) -> Dice {
 }
 
 pub fn stretch(state: Game, dice: Dice) -> List<Crossing>? uses nothing {
+  claim if result is some(line) { state.field.is_legal_stretch(line) }
+
   var rng = dice.rng
   computer.choose_stretch(state, edit rng)
 }
 
 pub fn routes(state: Game, dice: Dice) -> Choice<List<Route>> uses nothing {
+  claim result.plan.has(result.move) and moves.are_legal_routes(state.field, result.move)
+  claim not state.passes_up_a_win(result.move) and not state.passes_up_safety(result.move)
+
   var rng = dice.rng
   computer.choose_routes(state, edit rng)
 }
 
 pub fn pounces(state: Game, dice: Dice) -> Choice<List<Crossing>> uses nothing {
+  claim result.plan.has(result.move) and moves.are_legal_pounces(state.field, result.move)
+
   var rng = dice.rng
   computer.choose_pounces(state, edit rng)
 }

@@ -189,13 +189,10 @@ fn best_routes(field: Field, plan: [List<Crossing>]) -> List<Route> {
 
 pub fn of_routes(field: Field, routes: [Route], plan: [List<Crossing>]) -> Reckoning<List<Route>> {
   proved require routes.size <= 3
+  proved require every pounces in plan { moves.are_legal_pounces(field, pounces) }
   claim result.best_move == best_routes(field, plan)
   claim result.own.is_for_routes(field, routes, plan)
   claim result.best.is_for_routes(field, result.best_move, plan)
-
-  if plan.any(pounces => moves.pounces_fault(field, pounces) is not none) {
-    panic("the owl plans only legal moves")
-  }
 
   best_move = best_routes(field, plan)
   Reckoning {

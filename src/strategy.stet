@@ -10,6 +10,8 @@ import ./moves { Route, Trip }
 import ./routing { Trail }
 import ./teams { Forager }
 
+part proofs/strategy
+
 // The lemmings score the food that they bring home, less `life_cost` for each forager that's
 // caught. The owl wants that score low. With `sure_food`, the lemmings make only moves that bring
 // that much home wherever it pounces, and there has to be such a move.
@@ -25,13 +27,13 @@ fn Stakes.gain(self, food: Food) -> Int {
 data Errand { trail: Frozen<Trail>, exposed: Footprint, hits: Int = 0 }
 
 // All the ways to one patch.
-data Target { gain: Int, errands: List<Errand> }
+data Target { site: Crossing, gain: Int, errands: List<Errand> }
 
 // A move for the owl. `spoils` is what it would cost the lemmings over their moves so far.
 data Ambush { pounces: List<Crossing>, covered: Footprint, spoils: Int = 0 }
 
 pub type Planner {
-  field: ProofOnly<Field>,
+  pub readonly field: ProofOnly<Field>,
   stakes: Stakes,
   targets: List<Target>,
   ambushes: List<Ambush>,
@@ -40,10 +42,18 @@ pub type Planner {
   claim every target in @targets {
     every errand in target.errands { errand.trail.fetches(@field, @stakes.sure_food else 0) }
   }
+  claim every target in @targets {
+    every errand in target.errands { moves.destination(errand.trail.route) == target.site }
+  }
+  claim every i, target in @targets {
+    every j in 0..i { @targets[j].site != target.site }
+  }
+  claim every ambush in @ambushes { moves.are_legal_pounces(@field, ambush.pounces) }
 
-// The routes are sure of as much food as the stakes ask for.
+// The routes are legal, and sure of as much food as the stakes ask for.
 pub spec fn Planner.allows(self, routes: [Route]) -> Bool {
-  if @stakes.sure_food is some(food) { moves.are_sure_to_deliver(@field, routes, food) }
+  moves.are_legal_routes(@field, routes)
+    and if @stakes.sure_food is some(food) { moves.are_sure_to_deliver(@field, routes, food) }
 }
 
 pub data Plans {
@@ -53,6 +63,7 @@ pub data Plans {
 }
 
 pub fn Planner.new(field: Field, stakes: Stakes, edit rng: Rng) -> Planner {
+  claim identical(result.field, field)
   claim every routes: List<Route> {
     if result.allows(routes) and stakes.sure_food is some(food) {
       moves.are_sure_to_deliver(field, routes, food)
@@ -71,12 +82,19 @@ pub fn Planner.unshuffled(field: Field, stakes: Stakes) -> Planner {
     errands = trails
       .filter(trail => moves.destination(trail.route) == site)
       .map(trail => Errand { trail: Frozen.of(trail), exposed: trail.exposed })
-    targets.push(Target { gain: stakes.gain(patch.food), errands })
+    targets.push(Target { site, gain: stakes.gain(patch.food), errands })
   }
 
   worth_watching = grid.crossings().filter(crossing => {
     trails.any(trail => trail.exposed.meets(Footprint.of([crossing])))
   })
+
+  prove are_distinct(worth_watching)
+  prove every crossing in worth_watching { moves.can_be_struck(field, crossing) } by {
+    if trails.first_where(trail => trail.exposed.has(crossing)) is some(trail) {
+      what_is_exposed_can_be_struck(field, trail, crossing)
+    }
+  }
 
   ambushes = combinations(worth_watching, min(moves.max_pounces, worth_watching.size))
     .map(pounces => Ambush { pounces, covered: Footprint.of(pounces) })
@@ -90,7 +108,21 @@ pub fn Planner.shuffle(edit self, edit rng: Rng) {
   rng.shuffle(edit @ambushes)
 }
 
+spec fn are_distinct(crossings: [Crossing]) -> Bool {
+  every i, crossing in crossings {
+    every j in 0..i { crossings[j] != crossing }
+  }
+}
+
 fn combinations(crossings: [Crossing], count: Int) -> List<List<Crossing>> {
+  claim every picked in result {
+    picked.size == count and every crossing in picked { crossings.has(crossing) }
+  }
+
+  claim if are_distinct(crossings) {
+    every picked in result { are_distinct(picked) }
+  }
+
   if count == 0 { return [[]] }
   var all = List<List<Crossing>>()
   for i, last in crossings {
@@ -141,12 +173,16 @@ fn Planner.best_foragers(self) -> List<Forager> {
 // Foragers don't affect each other, so the best reply is the safest way to each of the best
 // patches.
 fn Planner.best_free_foragers(self) -> List<Forager> {
+  claim moves.are_legal_routes(@field, routes_of(result))
+
   var foragers = @targets.filter_map(target => {
     safest = @forager(target, try target.errands.min_by(errand => errand.hits))
     if safest.score < 0 { none } else { safest }
   })
 
+  prove have_their_own_patches(foragers)
   foragers.sort_by(forager => -forager.score)
+  prove have_their_own_patches(foragers)
   foragers.truncate(moves.max_foragers)
   foragers
 }
@@ -180,6 +216,7 @@ pub fn Planner.best_routes(self) -> List<Route> {
 pub fn Planner.plan(edit self, rounds: Int) -> Plans {
   require rounds >= 1
   claim every routes in result.routes { @allows(routes) }
+  claim every pounces in result.pounces { moves.are_legal_pounces(@field, pounces) }
 
   // Sure food may need a route that the owl's plan always strikes, where all loads would tie.
   // Expecting it to pass once decides that for the richest.

@@ -1,0 +1,19 @@
+// Why the planner's moves are legal.
+part of strategy
+
+// The forager got to the crossing through an open tunnel.
+proof fn what_is_exposed_can_be_struck(field: Field, trail: Trail, crossing: Crossing) {
+  require trail.is_true_to(field), trail.exposed.has(crossing)
+  claim moves.can_be_struck(field, crossing)
+
+  if trail.route.find(crossing) is some(at) {
+    prove at > 0
+    prove field.is_open(trail.route[at - 1], crossing)
+  }
+}
+
+spec fn have_their_own_patches(foragers: [Forager]) -> Bool {
+  every i, forager in foragers {
+    every j in 0..i { foragers[j].trail.route.last() != forager.trail.route.last() }
+  }
+}
