@@ -101,6 +101,18 @@ pub type Assurance = certain_win | safety
 
 // What every move in the lemmings' plan for tonight is sure of, wherever the owl pounces.
 pub fn assurance(state: Game) -> Assurance? {
+  claim every routes: List<Route> {
+    if not state.passes_up_a_win(routes) {
+      (result == :certain_win) == state.is_certain_win(routes)
+    }
+  }
+
+  claim every routes: List<Route> {
+    if result != :certain_win and not state.passes_up_safety(routes) {
+      (result == :safety) == (state.store < state.meals_due() and state.is_safe(routes))
+    }
+  }
+
   if endgame.sure_routes(state.field, stakes(state).food_needed) is not none { return :certain_win }
   if safe_haul(state) is none { none } else { :safety }
 }

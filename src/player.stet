@@ -88,6 +88,8 @@ pub fn ask_pounces(state: Game, dice: Dice) -> List<Crossing> {
     }
   }
 
+  claim before hints.pounces(seen, given) { identical(seen, state) and identical(given, dice) }
+
   Console.print("The lemmings have chosen their routes.")
   loop {
     match ask("Where will you strike? (pounce CROSSING CROSSING, or pass)", state, :owl) {
@@ -111,6 +113,8 @@ pub fn ask_stretch(state: Game, dice: Dice) -> List<Crossing>? {
       else => false
     }
   }
+
+  claim before hints.stretch(seen, given) { identical(seen, state) and identical(given, dice) }
 
   loop {
     match ask("Where will you dig? (dig FROM TO, or pass)", state, :lemmings) {
@@ -157,6 +161,8 @@ pub fn ask_routes(state: Game, dice: Dice) -> List<Route> {
       else => false
     }
   }
+
+  claim before hints.routes(seen, given) { identical(seen, state) and identical(given, dice) }
 
   Console.print("The owl has chosen where to strike.")
   Console.print(report.food_in_reach(state))

@@ -1,6 +1,7 @@
 // What a move could expect against the whole plan that the computer drew from, and which legal move
 // could expect the most.
 import ./field { Field }
+import ./game { Night }
 import ./grid { Crossing, Footprint }
 import ./moves { Route }
 import ./routing { Trail }
@@ -28,6 +29,13 @@ spec fn food_from(field: Field, routes: [Route], pounces: [Crossing]) -> Int {
 
 spec fn catches_from(routes: [Route], pounces: [Crossing]) -> Int {
   routes.count(route => is_caught(route, pounces))
+}
+
+// Those are the figures that the referee records for such a night.
+pub proof fn the_referee_agrees(night: Night, field: Field, routes: [Route], pounces: [Crossing]) {
+  require game.records_moves(night, field, routes, pounces)
+  claim night.deliveries() == food_from(field, routes, pounces)
+  claim night.catches() == catches_from(routes, pounces)
 }
 
 // The same, added up over the owl's plan.

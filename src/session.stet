@@ -70,6 +70,21 @@ fn night_as_owl(edit state: Game, edit rng: Rng, dice: Dice) -> Outlook {
       }
   }
 
+  // The reckoning is of the player's move against that plan, on the field that both were chosen on.
+  claim before reckoning.of_pounces(ground, pounces, plan) {
+    last computer.choose_routes(seen, _) returned drawn
+      and identical(ground, seen.field)
+      and plan == drawn.plan
+      and last player.ask_pounces returned typed
+      and typed == pounces
+  }
+
+  claim if succeeds {
+    last reckoning.of_pounces returned reckoned
+      and result == reckoned.own
+      and report.pounces_reckoning(reckoned) called
+  }
+
   // If tonight's dig leaves a certain win, the routes that get played are one.
   claim before Game.play_night(dug, routes, _) { not dug.passes_up_a_win(routes) }
 
@@ -148,6 +163,21 @@ fn night_as_lemmings(edit state: Game, edit rng: Rng, dice: Dice) -> Outlook {
     last computer.choose_pounces returned drawn and drawn.plan == plan
   }
 
+  // The reckoning is of the player's move against that plan, on the field that both were chosen on.
+  claim before reckoning.of_routes(ground, routes, plan) {
+    last computer.choose_pounces(seen, _) returned drawn
+      and identical(ground, seen.field)
+      and plan == drawn.plan
+      and last player.ask_routes returned typed
+      and typed == routes
+  }
+
+  claim if succeeds {
+    last reckoning.of_routes returned reckoned
+      and result == reckoned.own
+      and report.routes_reckoning(reckoned) called
+  }
+
   Console.print(report.maps(state, :lemmings))
   if player.ask_stretch(state, dice) is some(stretch) {
     state.dig(stretch) catch _ { panic("the player is asked until the stretch is legal") }
@@ -174,6 +204,12 @@ pub fn play(side: Side, seed: Int) {
   claim never uses Game.play_night except [night_as_owl, night_as_lemmings]
   claim never uses Stdout except [Console.print]
   claim never uses Log
+
+  // A night's hints depend only on the seed and the game so far.
+  claim before night_as_owl(state, _, dice) { identical(dice, Dice.new(seed, state.tonight())) }
+  claim before night_as_lemmings(state, _, dice) {
+    identical(dice, Dice.new(seed, state.tonight()))
+  }
 
   // The game goes on just until the rules name a winner, and that's the verdict that it gives.
   claim before night_as_owl(state, _, _) { side is :owl and state.ending() is none }
