@@ -1,0 +1,24 @@
+import ./commands
+import ./helpers { four_spokes }
+import ./report
+import ./tundra
+
+test "a hinted stretch reads back as just that stretch" (seed: Int) {
+  var rng = random.new(seed)
+  hint = stretch(Game.new(tundra.new_field(edit rng)), Dice.new(seed, 1))
+  typed = commands.parse(report.stretch_hint(hint).trim_prefix("Hint: "))
+  expect typed is :dig(corners) and hint == grid.line_through(corners)
+}
+
+test "whichever tunnel the hint leaves out, the owl strikes it about half of the time" {
+  state = Game.new(four_spokes())
+  var struck = 0
+  for seed in 0..400 {
+    var rng = random.new(seed)
+    drawn = computer.choose_pounces(state, edit rng).move
+    hinted = moves.exposed_crossings(state.field, routes(state, Dice.new(seed, 1)).move)
+    struck += drawn.count(crossing => not hinted.has(crossing))
+  }
+
+  expect 170 <= struck <= 230
+}
