@@ -1,6 +1,7 @@
 import ./commands
 import ./helpers { four_spokes }
 import ./report
+import ./routing
 import ./tundra
 
 test "a hinted stretch reads back as just that stretch" (seed: Int) {
@@ -8,6 +9,22 @@ test "a hinted stretch reads back as just that stretch" (seed: Int) {
   hint = stretch(Game.new(tundra.new_field(edit rng)), Dice.new(seed, 1))
   typed = commands.parse(report.stretch_hint(hint).trim_prefix("Hint: "))
   expect typed is :dig(corners) and hint == grid.line_through(corners)
+}
+
+test "with every tunnel dug, hinted routes read back as just those routes" {
+  var rng = random.new(1)
+  var ground = tundra.new_field(edit rng)
+  for from in grid.crossings() {
+    for to in from.neighbors() { ground.dig([from, to]) }
+  }
+
+  state = Game.new(ground)
+  for move in Set.of(routes(state, Dice.new(1, 1)).plan).keys().first_items(20) {
+    printed = report.routes_hint(state, Choice { move, plan: [move] })
+    :send(plan) =
+      commands.parse(printed.lines()[0].trim_prefix("Hint: ")) else panic("food is in reach")
+    expect commands.parse_plan(plan).map(stops => routing.route_through(ground, stops)) == move
+  }
 }
 
 test "whichever tunnel the hint leaves out, the owl strikes it about half of the time" {
