@@ -52,15 +52,7 @@ None.
 - The owl can strike only where there's a tunnel that hasn't already collapsed.
 - A refused command costs no turn. A refused line whose first word is `send` also drops the plan before
   it, whether it was illegal or mistyped. Any other refused line leaves that plan standing.
-- `hint` works at every question of a night, costs no turn, and leaves a planned `send` standing. It names
-  the move that the computer would choose in my seat, as a command that means exactly that move.
-- A hint depends only on the seed and the moves played, so asking again repeats it.
-- Hinted routes and pounces come with their plan's odds, even for a `pass`. A hint on digging has none.
-  Routes that are a certain win say so, and otherwise so do routes that are safe on a lean night.
-- What a move can expect is its food and catches, averaged over the computer's whole plan, on the field
-  as it was when I chose. Figures have one decimal place, with halves rounded up.
-- Every dawn gives what my move could expect, and the best legal move: for the lemmings, the most food
-  and then the fewest catches, and for the owl, the most catches and then the least food. Moves are
-  compared before rounding, but the best is called "yours" if both of its figures print as mine do.
-- Just before the verdict, the figures printed for my moves are added up. Quitting prints no such line.
+- `hint` leaves a planned `send` standing. Hinted routes and pounces come with odds even for a `pass`.
+- Every dawn has a reckoning, even if I passed. Moves are compared before rounding, but the best is
+  called "yours" if both of its figures print as mine do. Quitting prints no line about the winter.
 - The end of the input quits the game. The exit code is 0 whoever wins.

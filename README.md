@@ -19,6 +19,7 @@ The game begins by printing its rules. It reads one command a line, and prints U
 | `send a2, d1, e4 e5` | plan three foragers, the last to e5 by way of e4 |
 | `go` | send them along the routes that were shown |
 | `pounce d2 f4` | strike two crossings, as the owl |
+| `hint` | see what the computer would do in your place |
 | `pass`, `map`, `help`, `quit` | skip a move, see the maps or the rules again, or leave |
 
 With `lemmings --seed 1`, the first three of those lines play this night:
@@ -42,9 +43,39 @@ With `lemmings --seed 1`, the first three of those lines play this night:
     Store: 4 delivered - 0 eaten = 4.
     Score: lemmings 4 of 70 food, owl 2 of 12 catches.
     The owl's odds were: e4 45%, f4 45%, d2 43%, b3 23%, c3 22%, a3 20%.
+    Against those odds, your move could expect 6.8 food and 1.5 catches.
+    Most food: yours.
 
 From then on, a second map shows how many nights you've used each crossing, and names your most
-predictable ones.
+predictable ones, with how many foragers were caught at each.
+
+## The coach
+`hint` works at every question of a night, and costs no turn. It gives the move that the computer would
+choose in your seat, as a command that you can type back. Routes and pounces are drawn from a plan, so
+they come with its odds. Here's the same night, with `dig d3 a3 a2` between two hints:
+
+    > Where will you dig? (dig FROM TO, or pass)
+    hint
+    Hint: dig g5-h5-h4-h3-g3-f3-e3
+    …
+    > Where will you forage? (send PATCH, PATCH, PATCH, or pass)
+    hint
+    Hint: send e3-e4-e5, e3-d3-c3-b3-a3-a2, e3-f3-f4-g4
+    The hint's odds: d2 83%, e4 82%, f4 81%, a3 52%, b3 52%, c3 52%.
+
+A hint says when its routes win wherever the owl pounces, or else are safe on a lean night (see below).
+It depends only on the seed and the moves played, so asking again repeats it.
+
+Dawn tells a bad move from bad luck. What a move can *expect* is its food and catches, averaged over the
+computer's whole plan, on the field as it was when you chose. Had you sent just one forager, to a2:
+
+    Against those odds, your move could expect 2.4 food and 0.7 catches.
+    Most food: send e3-d3-c3-b3-a3-a2, e3-d3-d2-d1, e3-f3-f4-g4 (6.8 food, 1.5 catches).
+
+The owl is shown the move with the `Most catches`. That move is picked knowing the computer's plan,
+which a hint never does. Just before the verdict, the figures printed for your moves are added up:
+
+    Over the winter, your moves could expect 70.9 food and 16.0 catches. It came to 74 and 13.
 
 ## The computer
 Each night it keeps a list of moves for each side, and a thousand times over, adds to each list the
@@ -82,9 +113,10 @@ The rules:
   that's by the twelfth night.
 
 Fair play:
+- The computer's digs, and all the routes and pounces in its plans, are legal.
 - The computer draws its routes or pounces once, before it asks for yours, and plays what it drew.
 - From that draw until the night is played, only the code that asks for your move prints anything,
-  and it's given just the game as it was before the draw.
+  and it's given just the game as it was before the draw, and the random numbers for your hints.
 - The dig, pounces or routes that are played for you are those of your command. `go` sends the
   routes of your latest `send`, and never an earlier one's, even if the latest was mistyped.
 - The odds at dawn are worked out from the plan that the move was drawn from.
@@ -94,15 +126,30 @@ Fair play:
 - They never pass up safety on a lean night. If, after their dig, any legal routes are safe, every
   move in their plan is, and you don't win that night.
 
+The coach:
+- A hint is made from just the game that you can see, the seed and the number of the night, so it's
+  never shown the computer's move. It can only read those, so asking changes nothing.
+- Every move that's chosen for a hint, or as the best at dawn, is legal for its night.
+- Hinted routes never pass up a certain win, nor safety on a lean night. The coach finds them to be a
+  certain win exactly when they are, and otherwise safe exactly when they are and the night is lean.
+- The figures at dawn are for your move and the best one, against the plan that the computer drew from,
+  on the field that you chose on. They average what the referee would record, to the nearest tenth,
+  with halves rounded up.
+- No legal routes could expect more food than the best, or as much with fewer catches. No legal pounces
+  could expect more catches than the best, or as many with less food.
+- A habit's catches are the foragers that the referee recorded as caught at that crossing.
+
 ## Where the proofs stop
-They don't rule out a crash or a hang. That the computer's moves are legal, and that a new field has
-room for its patches, none next to the drift and no collapse, is checked at run time.
+They don't rule out a crash or a hang. That a new field has room for its patches, none next to the drift
+and no collapse, is checked at run time.
 
 The rest is only tested:
 - Reading a line as a command, filling in the way between its corners or stops, and that a legal
   `dig`, `send` or `go`, or the lemmings' `pass`, isn't met with the same question again.
 - All that's printed, including the maps, the percentages in the odds and the words of the verdict,
   and that the seed is kept back until the end.
+- The coach's words, that its commands mean just its moves when typed back, the winter's totals, and
+  that a `send` stands after a hint. That a hint's random numbers are unrelated to the computer's.
 - That a move is drawn as often as its odds say.
 - How a field is laid out, where the computer digs, and how well it plays when no win is certain.
 - That the search for the best safe reply finds it, and doesn't crash, and that a safe plan is varied
@@ -111,3 +158,6 @@ The rest is only tested:
 test/play.py plays whole games against the built program. It follows the tunnels, collapses, loads
 and habits from the first map and the moves alone, and checks every later map, each night's results
 and which moves are refused.
+
+test/coach.py types back every hint in 400 games on each side, and wins 238 as the lemmings and 187 as
+the owl. It also replays some nights with the move that dawn named.
