@@ -107,6 +107,10 @@ fn prospects(field: Field, routes: [Route], plan: [List<Crossing>]) -> List<Pros
   routes.map(route => {
     walked = Footprint.of(route)
     catches = ambushes.count(covered => covered.meets(walked))
+
+    // Without these steps, the proof needs the longer search.
+    prove every i, covered in ambushes { covered.meets(walked) == is_caught(route, plan[i]) }
+    prove catches == times_caught(route, plan)
     proof a_load_for_each_escape(field, route, plan)
     Prospect { route, food: load_from(field, route) * (plan.size - catches), catches }
   })

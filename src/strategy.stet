@@ -200,7 +200,6 @@ fn Planner.best_separate_foragers(self) -> List<Forager> {
     team[2].trail,
     @stakes.sure_food else 0,
   )
-  prove routes_of(team) == [team[0].trail.route, team[1].trail.route, team[2].trail.route]
   team
 }
 

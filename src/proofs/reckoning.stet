@@ -71,8 +71,6 @@ proof fn a_safer_way_does_as_well(
   prove every pounces in plan {
     if is_caught(trail.route, pounces) { is_caught(route, pounces) }
   }
-
-  prove moves.load_of(field, trail.route) == moves.load_of(field, route)
 }
 
 proof fn no_routes_beat(field: Field, team: [Prospect], routes: [Route], plan: [List<Crossing>]) {

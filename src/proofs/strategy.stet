@@ -6,10 +6,7 @@ proof fn what_is_exposed_can_be_struck(field: Field, trail: Trail, crossing: Cro
   require trail.is_true_to(field), trail.exposed.has(crossing)
   claim moves.can_be_struck(field, crossing)
 
-  if trail.route.find(crossing) is some(at) {
-    prove at > 0
-    prove field.is_open(trail.route[at - 1], crossing)
-  }
+  if trail.route.find(crossing) is some(at) { prove field.is_open(trail.route[at - 1], crossing) }
 }
 
 spec fn have_their_own_patches(foragers: [Forager]) -> Bool {
