@@ -1,7 +1,10 @@
 # Notes
 
 ## Open questions
-None.
+Who wins if night 12 ends with the pups fed, but neither goal reached? Meals of 7 add up to 70, so that
+couldn't happen before `--meal`, whose ticket doesn't say. For now the owl wins: the lemmings' goal
+stays at 70, and every game has a winner by the thaw (rule 7). If lasting the winter were enough, ten
+food would win with `--meal 1`.
 
 ## Rules that must always hold
 1. A forager is caught only where its route meets a pounce, and there it never gets away.
@@ -16,11 +19,14 @@ None.
    take the deliveries to 70 wherever the owl pounced. Every move in their plan is then such a win.
 9. On a lean night, when the store holds less than the meal, they never risk losing that night if some
    legal routes, after tonight's dig, rule the loss out. Every move in their plan is then such a safe
-   move: wherever the owl pounces, it wins neither by hunger nor by its twelfth catch.
+   move: wherever the owl pounces, it doesn't win by hunger, by its twelfth catch or by the thaw.
 10. Asking for a hint changes nothing: the same seed and moves give the same game, however often I ask.
 11. The coach gives nothing of the computer's move away before dawn.
 12. Every move that the coach names is legal for the night that it's about, and no legal move could
     expect more than the one named at dawn.
+13. The pups never eat more than the meal (`--meal`, 1 to 7) in a night, and go short only when there's
+    less than that to eat.
+14. Without `--meal`, or with `--meal 7`, every game prints just what it did before there was that option.
 
 ## Other rules that a player would notice
 - A collapse lasts two nights, unless it's dug out sooner.
@@ -31,8 +37,13 @@ None.
   forager was caught. It leaves out the route's own patch, and whatever is sheltered now. Up to three
   crossings that were used more than once are named as the most predictable. Each says how many foragers
   were reported caught there, even if that's 0. One whose route met both pounces counts at the first.
-- The store starts empty. The pups eat 7 a night from night 3 to night 12, after that night's
+- The store starts empty. The pups eat one meal a night from night 3 to night 12, after that night's
   deliveries. If there's less, they eat it all and the owl wins.
+- If night 12 ends short of 70 food, the owl wins. The verdict blames the thaw only if neither catches
+  nor hunger ended the game. The printed rules mention this just when the meal is under 7.
+- On night 12 only a certain win is safe, so a hint never calls a mere certain meal safe then.
+- The computer weighs a forager's life by how far the deliveries are ahead of 7 a night, whatever the
+  meal, since that's the pace that reaches 70 by the thaw. It gives it no weight on a lean night or the last.
 - If both sides reach their goals on the same night, the lemmings win.
 - Where no win is certain, the computer takes more risk for a load that would win than for an ordinary
   one, and as the owl it guards such a load more. Its foragers may still stay home if the owl can
