@@ -29,11 +29,7 @@ fn draw<Move: Copy>(take plan: List<Move>, edit rng: Rng) -> Choice<Move> {
 
 // The lemmings get bolder as the store runs down, and stop at nothing when it won't last the night.
 fn stakes(state: Game) -> Stakes {
-  life_cost = if state.store < state.meals_due() {
-    0
-  } else {
-    1 + state.store / game.meals_per_night
-  }
+  life_cost = if state.store < state.meals_due() { 0 } else { 1 + state.store / game.full_meal }
 
   Stakes { food_needed: game.winter_food - state.deliveries(), life_cost }
 }

@@ -7,9 +7,12 @@ part proofs/game
 
 pub const winter_nights = 12
 pub const first_meal_night = 3  // The pups are born that night.
-pub const meals_per_night = 7
-pub const winter_food = meals_per_night * (winter_nights - first_meal_night + 1)
+pub const full_meal = 7
+pub const winter_food = full_meal * (winter_nights - first_meal_night + 1)
 pub const catches_to_win = 12
+
+// What the pups eat in a night. A smaller meal doesn't lower the lemmings' goal.
+pub type Meal = Int where 1 <= it <= full_meal
 
 pub type Side = lemmings | owl
 
@@ -17,6 +20,7 @@ pub table Ending | winner: Side {
   store_filled   | :lemmings
   hunted_out     | :owl
   pups_hungry    | :owl
+  thaw_came      | :owl
 }
 
 pub data Night { trips: List<Trip>, pounces: List<Crossing>, meals: Int }
@@ -31,12 +35,13 @@ spec fn loads_taken(trips: [Trip], site: Crossing) -> Int {
 }
 
 // What the pups need on this night. It's kept apart from `meals_due`, so that it can judge it.
-spec fn appetite_on(night: Int) -> Int {
-  if night >= 3 { 7 } else { 0 }
+spec fn appetite_on(night: Int, meal: Meal) -> Int {
+  if night >= 3 { meal } else { 0 }
 }
 
 pub type Game {
   pub readonly field: Field,
+  pub readonly meal: Meal,
   pub readonly nights: List<Night> = [],
   pub readonly store: Int = 0,
   pub readonly has_dug: Bool = false,
@@ -45,7 +50,7 @@ pub type Game {
     == @nights.sum(night => night.trips.sum(trip => trip.delivery()))
       - @nights.sum(night => night.meals)
   claim @store >= 0
-  claim every i, night in @nights { 0 <= night.meals <= appetite_on(i + 1) }
+  claim every i, night in @nights { 0 <= night.meals <= appetite_on(i + 1, @meal) }
   // Only a pounce closes a crossing, and never for more than two nights.
   claim every collapse in @field.collapses {
     any night in @nights.last_items(2) { night.pounces.has(collapse.crossing) }
@@ -56,10 +61,10 @@ pub type Game {
     }
   }
 
-pub fn Game.new(take field: Field) -> Game {
+pub fn Game.new(take field: Field, meal: Meal = full_meal) -> Game {
   require field.collapses.is_empty()
 
-  Game { field }
+  Game { field, meal }
 }
 
 // Nights are numbered from 1.
@@ -72,15 +77,15 @@ pub fn Game.meals(self) -> Int { @nights.sum(night => night.meals) }
 pub fn Game.catches(self) -> Int { @nights.sum(night => night.catches()) }
 
 // All that the pups need from the start of winter through this night.
-fn meals_through(night: Int) -> Int { meals_per_night * max(night - first_meal_night + 1, 0) }
+fn meals_through(night: Int, meal: Meal) -> Int { meal * max(night - first_meal_night + 1, 0) }
 
 pub fn Game.meals_due(self) -> Int {
-  claim result == appetite_on(@nights.size + 1)
+  claim result == appetite_on(@nights.size + 1, @meal)
 
-  if @tonight() < first_meal_night { 0 } else { meals_per_night }
+  if @tonight() < first_meal_night { 0 } else { @meal }
 }
 
-// The three ways that a game ends, worked out from the record of its nights.
+// The three ways that a game ends before the thaw, worked out from the record of its nights.
 spec fn has_filled_the_store(nights: [Night]) -> Bool {
   nights.sum(night => night.trips.sum(trip => trip.delivery())) >= 70
 }
@@ -89,8 +94,8 @@ spec fn is_hunted_out(nights: [Night]) -> Bool {
   nights.sum(night => night.trips.count(trip => trip.caught_at is not none)) >= 12
 }
 
-spec fn have_pups_gone_short(nights: [Night]) -> Bool {
-  any i, night in nights { night.meals < appetite_on(i + 1) }
+spec fn have_pups_gone_short(nights: [Night], meal: Meal) -> Bool {
+  any i, night in nights { night.meals < appetite_on(i + 1, meal) }
 }
 
 // Returns none while the game goes on.
@@ -98,20 +103,24 @@ pub fn Game.ending(self) -> Ending? {
   claim (result?.winner == :lemmings) == has_filled_the_store(@nights)
   claim (result?.winner == :owl)
     == (not has_filled_the_store(@nights)
-      and (is_hunted_out(@nights) or have_pups_gone_short(@nights)))
+      and (is_hunted_out(@nights) or have_pups_gone_short(@nights, @meal) or @nights.size >= 12))
 
   // The reason that it gives is true.
   claim (result == :store_filled) == has_filled_the_store(@nights)
   claim if result == :hunted_out { is_hunted_out(@nights) }
-  claim if result == :pups_hungry { have_pups_gone_short(@nights) }
+  claim if result == :pups_hungry { have_pups_gone_short(@nights, @meal) }
+  claim if result == :thaw_came {
+    @nights.size >= 12 and not have_pups_gone_short(@nights, @meal)
+  }
 
   claim if @nights.size >= 12 { result is not none }
   claim if result == :store_filled { @store >= winter_food - @nights.sum(night => night.meals) }
 
-  proof a_short_meal_shows_in_the_total(@nights)
+  proof a_short_meal_shows_in_the_total(@nights, @meal)
   if @deliveries() >= winter_food { return :store_filled }
   if @catches() >= catches_to_win { return :hunted_out }
-  if @meals() < meals_through(@nights.size) { return :pups_hungry }
+  if @meals() < meals_through(@nights.size, @meal) { return :pups_hungry }
+  if @nights.size >= winter_nights { return :thaw_came }
   none
 }
 
@@ -128,7 +137,8 @@ pub spec fn Game.passes_up_a_win(self, routes: [Route]) -> Bool {
 pub spec fn Game.survives(self, routes: [Route], first: Crossing, second: Crossing) -> Bool {
   haul = moves.haul(@field, routes, first, second)
   @deliveries() + haul >= 70
-    or (@store + haul >= appetite_on(@nights.size + 1)
+    or (@nights.size + 1 < 12
+      and @store + haul >= appetite_on(@nights.size + 1, @meal)
       and @catches() + moves.toll(@field, routes, first, second) < 12)
 }
 
@@ -141,7 +151,7 @@ pub spec fn Game.is_safe(self, routes: [Route]) -> Bool {
 
 // The store won't cover tonight's meal, and the routes risk a loss that others would rule out.
 pub spec fn Game.passes_up_safety(self, routes: [Route]) -> Bool {
-  @store < appetite_on(@nights.size + 1)
+  @store < appetite_on(@nights.size + 1, @meal)
     and not @is_safe(routes)
     and any others: List<Route> { @is_safe(others) }
 }
@@ -200,13 +210,15 @@ pub fn Game.play_night(edit self, routes: [Route], pounces: [Crossing]) {
     @nights.last() is some(night)
       and @nights == old @nights + [night]
       and records_moves(night, old @field, routes, pounces)
-      and night.meals
-        == min(appetite_on(@nights.size), old @store + night.trips.sum(trip => trip.delivery()))
+      and night.meals == min(
+        appetite_on(@nights.size, @meal),
+        old @store + night.trips.sum(trip => trip.delivery()),
+      )
   }
 
   // The pups never go short while there's food in the store.
   claim if succeeds and @store > 0 {
-    have_pups_gone_short(@nights) == have_pups_gone_short(old @nights)
+    have_pups_gone_short(@nights, @meal) == have_pups_gone_short(old @nights, @meal)
   }
 
   // A patch loses one load for each forager that gets home from it, and never two in a night.

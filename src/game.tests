@@ -9,7 +9,7 @@ fn game_after(home: Size, caught: Size) -> Game {
   safe = Trip { route: line("e3 f5 i5"), food: :berries, caught_at: none }
   trips = List.filled(home, safe) + List.filled(caught, Trip { ..safe, caught_at: at("f5") })
   night = Night { trips, pounces: places("f5"), meals: 0 }
-  Game { field: small_field(), store: night.deliveries(), nights: [night] }
+  Game { field: small_field(), meal: full_meal, store: night.deliveries(), nights: [night] }
 }
 
 test "a night stores what got home, and leaves a caught forager's load in its patch" {
@@ -73,4 +73,28 @@ test "at 69 food, the twelfth night decides the game" {
   (pounces, ending) = each(("e2", Ending.store_filled), ("c3", Ending.pups_hungry))
   game.play_night([line("e3 b3")], places(pounces))
   expect game.ending() == ending
+}
+
+test "smaller meals make one load last longer" {
+  (meal, stores) = each((1, "6 5 4 3 2 1 0 0"), (3, "4 1 0"), (6, "1 0"), (7, "0 0"))
+  var game = Game.new(small_field(), meal)
+  game.play_night([line("e3 f5 i5")], [])
+  game.play_night([], [])
+  for store in stores.words() {
+    expect game.ending() is none
+    game.play_night([], [])
+    expect game.store == store.to_int()
+  }
+
+  expect game.ending() == :pups_hungry
+}
+
+test "on smaller meals, the thaw beats well-fed lemmings unless they reach 70 that night" {
+  var game = no_certain_win(each(1..=6))
+  while game.tonight() < 12 { game.play_night([], []) }
+  expect game.ending() is none
+
+  (pounces, ending) = each(("e2", Ending.store_filled), ("c3", Ending.thaw_came))
+  game.play_night([line("e3 b3")], places(pounces))
+  expect game.ending() == ending and game.meals() == 10 * game.meal
 }

@@ -7,7 +7,7 @@ fn rules() -> Text {
   """
     The lemmings win by bringing home {game.winter_food} food, to feed their pups until the thaw.
     The owl wins by catching {game.catches_to_win} foragers first, or if the pups ever go short.
-    The pups eat {game.meals_per_night} food a night, from night {game.first_meal_night}.
+    The pups eat {game.full_meal} food a night, from night {game.first_meal_night}.
 
     Each night the lemmings dig one stretch of up to {field.max_stretch_steps} steps, in plain view. Then,
     in secret, they send up to {moves.max_foragers} foragers to different patches of food, and the owl

@@ -1,6 +1,6 @@
 // Lets tests name crossings as a player does, and gives them positions to play from.
 import ./field { Field, Food, Patch }
-import ./game { Game }
+import ./game { Game, Meal }
 import ./grid { Crossing }
 import ./moves { Route }
 
@@ -36,7 +36,12 @@ pub fn four_spokes() -> Field {
 
 // A game whose lemmings have picked row 5 bare, for 61 food and `moss_loads` of moss. That leaves
 // the given patches, and tunnels along the given lines.
-pub fn late_game(moss_loads: field.Loads, patches: [(Str, Food)], lines: [Str]) -> Game {
+pub fn late_game(
+  moss_loads: field.Loads,
+  patches: [(Str, Food)],
+  lines: [Str],
+  meal: Meal = game.full_meal,
+) -> Game {
   larder = Map.of_pairs([
     (at("a5"), Patch { food: :berries }),
     (at("c5"), Patch { food: :berries }),
@@ -49,7 +54,7 @@ pub fn late_game(moss_loads: field.Loads, patches: [(Str, Food)], lines: [Str]) 
   var ground = Field.new(sites)
   for corners in lines + ["e3 e5", "a5 i5"] { ground.dig(line(corners)) }
 
-  var state = Game.new(ground)
+  var state = Game.new(ground, meal)
   while state.field.patches.size > patches.size {
     left = larder.keys().filter(site => state.field.patches.has(site))
     routes: List<Route> = left.first_items(moves.max_foragers).map(site => line("e3 e5 {site}"))
@@ -60,10 +65,11 @@ pub fn late_game(moss_loads: field.Loads, patches: [(Str, Food)], lines: [Str]) 
 }
 
 // The lemmings are one food short, but every way to two of their three patches runs through e2.
-pub fn no_certain_win() -> Game {
+pub fn no_certain_win(meal: Meal = game.full_meal) -> Game {
   late_game(
     2,
     [("c1", :moss), ("g1", :moss), ("b3", :moss)],
     ["e3 e1", "c1 g1", "e3 b3", "a5 a3 b3"],
+    meal,
   )
 }

@@ -177,6 +177,7 @@ table story_of(ending: Ending) -> Str {
   :store_filled => "The store will last until the thaw, and the owl flies south."
   :hunted_out   => "Too few foragers are left, and the tunnels fall silent."
   :pups_hungry  => "The store is empty. Hunger drives the colony up onto the open snow."
+  :thaw_came    => "The thaw has come before enough food was gathered, and the tunnels melt away."
 }
 
 pub fn verdict(ending: Ending, player: Side) -> Text {

@@ -51,3 +51,4 @@ expect odds("Odds", [line("a1 f1")]).ends_with("e1 100%, f1 100%.")
 expect odds("Odds", [line("a1 g1")]).ends_with("e1 100%, f1 100%, …")
 expect verdict(:pups_hungry, :owl).ends_with("You win!")
 expect verdict(:store_filled, :owl).ends_with("You lose.")
+expect verdict(:thaw_came, :lemmings).ends_with("melt away.\nYou lose.")
