@@ -69,6 +69,7 @@ fn safe_haul(state: Game) -> Int? {
     a_safe_move_is_sure(state, routes)
   }
 
+  if state.is_last_night() { return none }  // A meal wouldn't stop the thaw.
   shortfall = state.meals_due() - state.store
   if shortfall <= 0 or state.catches() + moves.max_pounces >= game.catches_to_win { return none }
   if endgame.sure_routes(state.field, shortfall) is none { none } else { shortfall }

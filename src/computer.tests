@@ -202,8 +202,8 @@ test "in games that were lost on a lean night, no pounces beat any move in that 
 }
 
 // A game on this field after some nights, each given as its routes' corners and its pounces.
-fn game_after(take ground: Field, nights: [(Str, Str)]) -> Game {
-  var state = Game.new(ground)
+fn game_after(take ground: Field, nights: [(Str, Str)], meal: game.Meal = game.full_meal) -> Game {
+  var state = Game.new(ground, meal)
   for (ways, pounces) in nights {
     routes: List<Route> =
       ways.split(',').filter(way => not way.is_blank()).map(way => line("e3 {way}"))
@@ -280,4 +280,22 @@ test "on a safe route that the owl would always strike, the forager still goes f
   var rng = random.new(seed)
   plan = choose_routes(game_after(ground, [("e1", ""), ("", "")]), edit rng).plan
   expect plan.all(routes => routes.has(line("e3 a3")))
+}
+
+test "a night is lean just when the store holds less than this game's meal" (meal: game.Meal) {
+  state = game_after(four_spokes(), [("e1", ""), ("", "")], meal)
+  expect state.store == 4 and (assurance(state) == :safety) == (meal > 4)
+}
+
+test "a certain meal is safe on the eleventh night, but not at the thaw" {
+  var state = game_after(four_spokes(), [("e1, e5, b3", ""), ("e1, e5, h3", "")], meal: 3)
+  while state.tonight() < 11 { state.play_night([], []) }
+
+  var rng = random.new(1)
+  expect state.store == 0 and assurance(state) == :safety
+  expect survives_every_ambush(state, choose_routes(state, edit rng).move)
+
+  state.play_night([line("e3 b3")], [])
+  expect state.store == 1 and endgame.sure_routes(state.field, 2) is not none
+  expect assurance(state) is none
 }

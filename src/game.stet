@@ -70,6 +70,8 @@ pub fn Game.new(take field: Field, meal: Meal = full_meal) -> Game {
 // Nights are numbered from 1.
 pub fn Game.tonight(self) -> Int { @nights.size + 1 }
 
+pub fn Game.is_last_night(self) -> Bool { @tonight() >= winter_nights }
+
 pub fn Game.deliveries(self) -> Int { @nights.sum(night => night.deliveries()) }
 
 pub fn Game.meals(self) -> Int { @nights.sum(night => night.meals) }

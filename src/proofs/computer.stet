@@ -1,17 +1,18 @@
 // Why a lean night's only safe moves are its certain wins, and its certain meals if two catches can
-// be spared.
+// be spared and there's another night to come.
 part of computer
 
 proof fn a_safe_move_is_sure(state: Game, routes: [Route]) {
   require state.store < state.meals_due(), state.deliveries() < 70, state.is_safe(routes)
   claim state.is_certain_win(routes)
-    or (state.catches() + 2 < 12
+    or (not state.is_last_night()
+      and state.catches() + 2 < 12
       and moves.are_sure_to_deliver(state.field, routes, state.meals_due() - state.store))
 
   prove moves.are_sure_to_deliver(state.field, routes, 1)
 
-  // If two catches would lose the game, whichever forager is left has to win it.
-  if state.catches() + 2 >= 12 {
+  // If two catches or the thaw would lose the game, whichever forager is left has to win it.
+  if state.catches() + 2 >= 12 or state.is_last_night() {
     endgame.two_may_be_caught(state.field, routes, 0)
     endgame.two_may_be_caught(state.field, routes, 1)
     endgame.two_may_be_caught(state.field, routes, 2)
