@@ -1,13 +1,20 @@
 // The rules, as the player reads them.
 import ./field { Food }
-import ./game { Side }
+import ./game { Meal, Side }
 import ./moves
 
-fn rules() -> Text {
+fn rules(meal: Meal) -> Text {
+  // On full meals, lemmings who are short of their goal at the thaw have already gone hungry.
+  thaw_rule = if meal == game.full_meal {
+    ""
+  } else {
+    "\nIt also wins if the thaw comes first, after night {game.winter_nights}."
+  }
+
   """
     The lemmings win by bringing home {game.winter_food} food, to feed their pups until the thaw.
-    The owl wins by catching {game.catches_to_win} foragers first, or if the pups ever go short.
-    The pups eat {game.full_meal} food a night, from night {game.first_meal_night}.
+    The owl wins by catching {game.catches_to_win} foragers first, or if the pups ever go short.{thaw_rule}
+    The pups eat {meal} food a night, from night {game.first_meal_night}.
 
     Each night the lemmings dig one stretch of up to {field.max_stretch_steps} steps, in plain view. Then,
     in secret, they send up to {moves.max_foragers} foragers to different patches of food, and the owl
@@ -42,11 +49,11 @@ const shared_commands = """
     map, help, quit
   """
 
-pub fn text(side: Side) -> Text {
+pub fn text(side: Side, meal: Meal) -> Text {
   own_commands = match side {
     :owl => owl_commands
     :lemmings => lemming_commands
   }
 
-  "\n{rules()}\n\n{own_commands}\n{shared_commands}"
+  "\n{rules(meal)}\n\n{own_commands}\n{shared_commands}"
 }

@@ -437,3 +437,101 @@ test "quitting prints no line about the winter" with scenarios {
     expect played.contains("Night 4 of") and not played.contains("Over the winter")
   })
 }
+
+// One load of moss gets home on the first night, and then the lemmings only pass.
+fn living_on_one_load(options: Str) -> Text {
+  first_night = typed_nights([("d3 a3 a2", "a2, d1, e4 e5")])
+  transcript("lemmings --seed 1 {options}", first_night + "pass\n".repeat(22))
+}
+
+test "the rules, the headings, the store and the last line go by the meal" with scenarios {
+  with_game(() => {
+    played = living_on_one_load("--meal 4")
+    expect played.contains("\nThe pups eat 4 food a night, from night 3.\n")
+    expect lines_with(played, "Score: ")[0] == "Score: lemmings 4 of 70 food, owl 2 of 12 catches."
+    expect lines_with(played, "══ Night")[2..] == [
+      "══ Night 3 of 12 ══ The store holds 4, and the pups eat 4 tonight.",
+      "══ Night 4 of 12 ══ The pups will go hungry unless 4 food gets home tonight!",
+    ]
+    expect lines_with(played, "Store: ")[2] == "Store: 4 delivered - 4 eaten = 0."
+    expect played.ends_with(
+      "open snow.\nYou lose.\nTo play this winter again, use --seed 1 --meal 4.\n"
+    )
+  })
+}
+
+test "on the smallest meals, one load of moss lasts until the seventh night" with scenarios {
+  with_game(() => {
+    played = living_on_one_load("--meal 1")
+    expect lines_with(played, "Store: ")[2..]
+      == [3, 2, 1, 0, 0].map(left => "Store: 4 delivered - {4 - left} eaten = {left}.")
+    expect played.contains("open snow.\nYou lose.")
+  })
+}
+
+test "a meal of 7 is the usual game" with scenarios {
+  with_game(() => {
+    played = living_on_one_load("--meal 7")
+    expect played == living_on_one_load("") and played.count("Dawn") == 3
+    expect played.contains("ever go short.\nThe pups eat 7 food a night, from night 3.\n\n")
+    expect played.ends_with("open snow.\nYou lose.\nTo play this winter again, use --seed 1.\n")
+  })
+}
+
+test "a seed lays out the same field whatever the meal, and help repeats its rules" with scenarios {
+  with_game(() => {
+    usual = transcript("lemmings --seed 1", "")
+    for meal in 1..=6 {
+      played = transcript("lemmings --seed 1 --meal {meal}", "help")
+      expect played.cut_text("> Where").0.cut_text("══").1
+        == usual.cut_text("> Where").0.cut_text("══").1
+      expect played.count("the thaw comes first, after night 12.\nThe pups eat {meal} food") == 2
+    }
+  })
+}
+
+test "a hint speaks of safety only if the store holds less than the meal" with scenarios {
+  with_game(() => {
+    nights = typed_nights([("d3 b5", "b5, d1, c4"), ("d3 a4", "a4, b5, c4")])
+    lean = transcript("lemmings --seed 40 --meal 5", "{nights}dig e5 d1\nhint")
+    expect lean.contains("3 of 12 ══ The pups will go hungry unless 1 food gets home tonight!")
+    expect routes_in(lines_with(lean, "Hint: ")[0]) == ["e3-d3-d2-d1", "e3-d3-d4-c4", "e3-e4-e5"]
+    expect lean.contains("\nThat's safe tonight wherever the owl pounces.\n")
+
+    fed = transcript("lemmings --seed 40 --meal 4", "{nights}dig e5 d1\nhint")
+    expect fed.contains("3 of 12 ══ The store holds 4, and the pups eat 4 tonight.")
+    expect fed.contains("Hint: send ") and not fed.contains("wherever")
+  })
+}
+
+test "the meal counts when the player is asked for a side" with scenarios {
+  with_game(() => {
+    played = transcript("--meal 5 --seed 80", "owl\npounce f2 g3\npounce g3 g5\nquit")
+    expect lines_with(played, "Store: ")[1] == "Store: 5 delivered - 0 eaten = 5."
+    expect played.contains("3 of 12 ══ The store holds 5, and the pups eat 5 tonight.")
+    expect played.ends_with("\nTo play this winter again, use --seed 80 --meal 5.\n")
+  })
+}
+
+test "with a meal but no seed, the last line replays the game" with scenarios {
+  with_game(() => {
+    played = transcript("owl --meal 2", "pass\n".repeat(3))
+    (_, some(options)) =
+      played.trim_suffix(".\n").cut_text("again, use ") else panic("that comes last")
+    expect options.ends_with(" --meal 2")
+      and transcript("owl {options}", "pass\n".repeat(3)) == played
+  })
+}
+
+test "a meal that isn't a whole number from 1 to 7 is refused" with scenarios {
+  with_game(() => {
+    for meal in ["0", "8", "2.5", "few", "-1", "99999999999999999999", ""] {
+      result = run_command("--meal {meal}")
+      expect result.exit_code == 2 and result.stdout == "" and result.stderr.contains("--meal")
+    }
+  })
+}
+
+test "--help lists --meal" with scenarios {
+  with_game(() => { expect transcript("--help", "").contains("\n  --meal N ") })
+}

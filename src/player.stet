@@ -62,7 +62,7 @@ fn ask(question: Str, state: Game, side: Side) -> Command {
     }
 
     match command {
-      :help => Console.print(help.text(side))
+      :help => Console.print(help.text(side, state.meal))
       :map => Console.print(report.maps(state, side))
       :quit => fail Quit {}
       else => return command

@@ -1,7 +1,7 @@
 // Runs one game between the player and the computer.
 import random { Rng }
 import ./computer
-import ./game { Game, Side }
+import ./game { Game, Meal, Side }
 import ./grid { Crossing }
 import ./help
 import ./hints { Dice }
@@ -195,7 +195,7 @@ fn night_as_lemmings(edit state: Game, edit rng: Rng, dice: Dice) -> Outlook {
   reckoned.own
 }
 
-pub fn play(side: Side, seed: Int) {
+pub fn play(side: Side, seed: Int, meal: Meal) {
   // There's no way round the claims on a night: to draw, read or play a move, or to print.
   claim never uses computer.choose_routes except [night_as_owl, hints.routes]
   claim never uses computer.choose_pounces except [night_as_lemmings, hints.pounces]
@@ -223,9 +223,9 @@ pub fn play(side: Side, seed: Int) {
   }
 
   var rng = random.new(seed)
-  var state = Game.new(tundra.new_field(edit rng))
+  var state = Game.new(tundra.new_field(edit rng), meal)
   var outlooks = List<Outlook>()
-  Console.print(help.text(side))
+  Console.print(help.text(side, meal))
   loop {
     Console.print(report.dusk(state))
     dice = Dice.new(seed, state.tonight())
