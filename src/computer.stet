@@ -27,9 +27,16 @@ fn draw<Move: Copy>(take plan: List<Move>, edit rng: Rng) -> Choice<Move> {
   Choice { move: rng.choice(plan) else panic("a plan has a move for each round"), plan }
 }
 
-// The lemmings get bolder as the store runs down, and stop at nothing when it won't last the night.
+// The lemmings get bolder as they lose their lead on the thaw, and stop at nothing when staying
+// home would lose the game. The lead is counted in full meals. Smaller ones swell the store but
+// bring the goal no nearer, so going by the store itself would make them lazy.
 fn stakes(state: Game) -> Stakes {
-  life_cost = if state.store < state.meals_due() { 0 } else { 1 + state.store / game.full_meal }
+  life_cost = if state.store < state.meals_due() or state.is_last_night() {
+    0
+  } else {
+    lead = max(state.deliveries() - game.meals_through(state.nights.size, game.full_meal), 0)
+    1 + lead / game.full_meal
+  }
 
   Stakes { food_needed: game.winter_food - state.deliveries(), life_cost }
 }

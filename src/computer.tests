@@ -299,3 +299,22 @@ test "a certain meal is safe on the eleventh night, but not at the thaw" {
   expect state.store == 1 and endgame.sure_routes(state.field, 2) is not none
   expect assurance(state) is none
 }
+
+test "a store that's swollen by smaller meals doesn't change the lemmings' plan" {
+  plans = [each(1..=6), 7].map(meal => {
+    var state =
+      late_game(1, [("b3", :moss), ("e1", :moss), ("h3", :moss)], ["b3 h3", "e3 e1"], meal)
+    while state.tonight() < 11 { state.play_night([], []) }
+
+    var rng = random.new(1)
+    choose_routes(state, edit rng).plan
+  })
+
+  expect plans[0] == plans[1] and plans[0].any(routes => not routes.is_empty())
+}
+
+test "on the last night, no forager is held back, however full the store" (meal: game.Meal) {
+  var state = no_certain_win(meal), rng = random.new(1)
+  while state.tonight() < 12 { state.play_night([], []) }
+  expect choose_routes(state, edit rng).plan.all(routes => routes.size == 3)
+}

@@ -79,7 +79,7 @@ pub fn Game.meals(self) -> Int { @nights.sum(night => night.meals) }
 pub fn Game.catches(self) -> Int { @nights.sum(night => night.catches()) }
 
 // All that the pups need from the start of winter through this night.
-fn meals_through(night: Int, meal: Meal) -> Int { meal * max(night - first_meal_night + 1, 0) }
+pub fn meals_through(night: Int, meal: Meal) -> Int { meal * max(night - first_meal_night + 1, 0) }
 
 pub fn Game.meals_due(self) -> Int {
   claim result == appetite_on(@nights.size + 1, @meal)

@@ -290,6 +290,15 @@ def check_lemmings_go_for_the_win(seed):
     assert "You lose." in text, f"seed {seed}"
 
 
+def is_won_in_eight_nights(meal, seed):
+    """Smaller meals mustn't slow the lemmings down against an owl that always passes."""
+    text = subprocess.run(
+        [PROGRAM, "owl", "--seed", str(seed), "--meal", str(meal)],
+        input=b"pass\n" * 8, capture_output=True, check=True,
+    ).stdout.decode()
+    return int(re.findall(r"Store: (\d+) delivered", text)[-1]) >= 70
+
+
 def check_wild_input():
     lines = [b"\xff\x00\x1b[2J", b"dig" + b" a1 i5" * 100_000, b"pass", b"send " + b"d1," * 10_000 + b"d1"]
     text = subprocess.run(
@@ -305,5 +314,7 @@ with ThreadPoolExecutor(4) as pool:
     for ending in ENDINGS:
         assert ending in games, ending
     list(pool.map(check_lemmings_go_for_the_win, range(400)))
+    for meal in [1, 4]:
+        assert sum(pool.map(is_won_in_eight_nights, [meal] * 100, range(100))) >= 95, meal
 check_wild_input()
 assert subprocess.run([PROGRAM, "fox"], capture_output=True).returncode == 2
