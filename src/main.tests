@@ -326,16 +326,21 @@ test "on a lean night, the hint is safe and says so" with scenarios {
   })
 }
 
+// With seed 291, these bring home 67 food.
+fn six_good_nights() -> Text {
+  typed_nights([
+    ("a4 d3", "a4, d1, b3"),
+    ("f5 d1", "a4, d1, b3"),
+    ("h4 c3", "c3 a4, h4, d1"),
+    ("i1 e3", "e2 i1, e2 g1, h4"),
+    ("a2 d5", "e2 i1, a2, e2 g1"),
+    ("d1 f5", "f2 i1, a2, d4 a4"),
+  ])
+}
+
 test "a hint that's a certain win says so, and wins when it's typed back" with scenarios {
   with_game(() => {
-    nights = typed_nights([
-      ("a4 d3", "a4, d1, b3"),
-      ("f5 d1", "a4, d1, b3"),
-      ("h4 c3", "c3 a4, h4, d1"),
-      ("i1 e3", "e2 i1, e2 g1, h4"),
-      ("a2 d5", "e2 i1, a2, e2 g1"),
-      ("d1 f5", "f2 i1, a2, d4 a4"),
-    ])
+    nights = six_good_nights()
     asked = transcript("lemmings --seed 291", "{nights}dig c5 e2\nhint")
     hint = lines_with(asked, "Hint: ")[0]
     expect asked.contains("67 of 70 food") and routes_in(hint).size == 3
@@ -534,4 +539,20 @@ test "a meal that isn't a whole number from 1 to 7 is refused" with scenarios {
 
 test "--help lists --meal" with scenarios {
   with_game(() => { expect transcript("--help", "").contains("\n  --meal N ") })
+}
+
+test "lemmings who feed the pups all winter, but stop short of 70, lose at the thaw"
+    with scenarios {
+  with_game(() => {
+    meal = each(1, 6)
+    played =
+      transcript("lemmings --seed 291 --meal {meal}", six_good_nights() + "pass\n".repeat(20))
+    expect played.count("Dawn") == 12 and not played.contains("Night 13")
+    expect played.contains("Store: 67 delivered - {10 * meal} eaten")
+    expect played.contains("""
+      The thaw has come before enough food was gathered, and the tunnels melt away.
+      You lose.
+      To play this winter again, use --seed 291 --meal {meal}.
+      """)
+  })
 }

@@ -11,11 +11,11 @@ SEEDS = 400
 SEEDS_REPLAYED = 8
 
 
-def follow_hints(side, seed):
+def follow_hints(side, seed, meal):
     """Returns all that was printed, and the moves that were typed on each night."""
     text, nights, hint = "", [], None
     with subprocess.Popen(
-        [PROGRAM, side, "--seed", str(seed)],
+        [PROGRAM, side, "--seed", str(seed), "--meal", str(meal)],
         stdin=subprocess.PIPE, stdout=subprocess.PIPE, encoding="utf-8",
     ) as game:
         for line in game.stdout:
@@ -54,7 +54,7 @@ def check_winter(text):
     assert f"It came to {food} and {catches}.\n" in text
 
 
-def check_best_move(side, seed, nights, dawn):
+def check_best_move(side, seed, meal, nights, dawn):
     """In place of the last night's move, the one named at dawn gets the figures it was given."""
     best = re.search(r"^(Most \w+): (.*) \((\S+) food, (\S+) catches\)\.$", dawn, re.MULTILINE)
     if not best:
@@ -63,26 +63,26 @@ def check_best_move(side, seed, nights, dawn):
     dig = nights[-1][:1] if side == "lemmings" else []
     lines = sum(nights[:-1], []) + dig + [command] + (["go"] if "send" in command else [])
     text = subprocess.run(
-        [PROGRAM, side, "--seed", str(seed)],
+        [PROGRAM, side, "--seed", str(seed), "--meal", str(meal)],
         input="\n".join(lines), capture_output=True, check=True, encoding="utf-8",
     ).stdout
     replayed = text.split("── Dawn ──")[len(nights)]
     assert f"could expect {food} food and {catches} catches.\n{title}: yours.\n" in replayed, command
 
 
-def wins_by_hints(side, seed):
+def wins_by_hints(side, seed, meal=7):
     try:
-        text, nights = follow_hints(side, seed)
+        text, nights = follow_hints(side, seed, meal)
         for night, dawn in enumerate(text.split("── Dawn ──")[1:]):
             assert move_played(side, dawn) == nights[night][0 if side == "owl" else 1], dawn
             if seed < SEEDS_REPLAYED:
-                check_best_move(side, seed, nights[: night + 1], dawn)
+                check_best_move(side, seed, meal, nights[: night + 1], dawn)
         for night in text.split("══ Night"):
             assert "That wins" not in night or "You win!" in night, night
             assert "That's safe" not in night or "You lose." not in night, night
         check_winter(text)
     except AssertionError as error:
-        raise AssertionError(f"{side} --seed {seed}") from error
+        raise AssertionError(f"{side} --seed {seed} --meal {meal}") from error
     return "You win!" in text
 
 
@@ -92,3 +92,4 @@ with ThreadPoolExecutor(4) as pool:
         wins = sum(pool.map(wins_by_hints, [side] * SEEDS, range(SEEDS)))
         print(f"{side}: {wins} of {SEEDS}")
         assert 0.4 * SEEDS <= wins <= 0.6 * SEEDS
+        list(pool.map(wins_by_hints, [side] * 60, range(60), [*range(1, 7)] * 10))

@@ -17,7 +17,9 @@ PROGRAM = os.environ["PROGRAM"]
 COLUMNS = "abcdefghi"
 LOADS = {"M": 4, "S": 5, "B": 7}
 DRIFT = {"d3": "▒", "e3": "N", "f3": "▒"}
-ENDINGS = ["the owl flies south", "Too few foragers are left", "Hunger drives the colony"]
+ENDINGS = [
+    "the owl flies south", "Too few foragers are left", "Hunger drives the colony", "The thaw has come"
+]
 
 
 def steps(line):
@@ -75,11 +77,11 @@ def answer(prompt, text, rng, is_keen):
     return "go"
 
 
-def play(side, seed):
+def play(side, seed, meal):
     """Returns all that was printed, with each line that was typed after a "< "."""
     rng, text = random.Random(seed), ""
     with subprocess.Popen(
-        [PROGRAM, side, "--seed", str(seed)],
+        [PROGRAM, side, "--seed", str(seed)] + (["--meal", str(meal)] if meal != 7 else []),
         stdin=subprocess.PIPE, stdout=subprocess.PIPE, encoding="utf-8",
     ) as game:
         for line in game.stdout:
@@ -92,7 +94,7 @@ def play(side, seed):
     return text
 
 
-def audit(side, text):
+def audit(side, meal, text):
     parts = text.split("── Dawn ──")
     delivered = eaten = caught = 0
     for night, (before, after) in enumerate(zip(parts, parts[1:]), 1):
@@ -111,13 +113,13 @@ def audit(side, text):
             assert (f"CAUGHT at {met[0]}" if met else f"Home with {load} ") in trip, trip
             caught += bool(met)
             delivered += 0 if met else load
-        eaten += min(7 if night >= 3 else 0, delivered - eaten)
+        eaten += min(meal if night >= 3 else 0, delivered - eaten)
         assert f"Store: {delivered} delivered - {eaten} eaten = {delivered - eaten}." in after
         assert f"owl {caught} of 12" in after
-        is_over = delivered >= 70 or caught >= 12 or eaten < 7 * (night - 2)
-        assert is_over == (night == len(parts) - 1)
+        reasons = [delivered >= 70, caught >= 12, eaten < meal * (night - 2), night == 12]
+        assert any(reasons) == (night == len(parts) - 1)
     assert ("You win!" if (delivered >= 70) == (side == "lemmings") else "You lose.") in text
-    assert ENDINGS[0 if delivered >= 70 else 1 if caught >= 12 else 2] in parts[-1]
+    assert ENDINGS[reasons.index(True)] in parts[-1]
 
 
 def line_between(start, end):
@@ -259,15 +261,15 @@ def follow(side, seed, text):
             winter.play_night(routes, pounces)
 
 
-def check_whole_games(seed):
+def check_whole_games(seed, meal=7):
     games = ""
     for side in ["lemmings", "owl"]:
-        text = play(side, seed)
+        text = play(side, seed, meal)
         try:
-            audit(side, text)
+            audit(side, meal, text)
             follow(side, seed, text)
         except AssertionError as error:
-            raise AssertionError(f"{side} --seed {seed}") from error
+            raise AssertionError(f"{side} --seed {seed} --meal {meal}") from error
         games += text
     return games
 
@@ -311,8 +313,9 @@ def check_wild_input():
 signal.alarm(120)  # A prompt that's never flushed would otherwise hang the script.
 with ThreadPoolExecutor(4) as pool:
     games = "".join(pool.map(check_whole_games, range(50)))
-    for ending in ENDINGS:
-        assert ending in games, ending
+    milder = "".join(pool.map(check_whole_games, range(48), [*range(1, 7)] * 8))
+    for ending in ENDINGS[:3]:  # Random moves don't last until the thaw, so src/main.tests has that.
+        assert ending in games and ending in milder, ending
     list(pool.map(check_lemmings_go_for_the_win, range(400)))
     for meal in [1, 4]:
         assert sum(pool.map(is_won_in_eight_nights, [meal] * 100, range(100))) >= 95, meal
