@@ -118,6 +118,9 @@ pub fn Game.ending(self) -> Ending? {
   claim if @nights.size >= 12 { result is not none }
   claim if result == :store_filled { @store >= winter_food - @nights.sum(night => night.meals) }
 
+  // On full meals, one of the other endings always comes first.
+  claim if @meal == 7 { result != :thaw_came }
+
   proof a_short_meal_shows_in_the_total(@nights, @meal)
   if @deliveries() >= winter_food { return :store_filled }
   if @catches() >= catches_to_win { return :hunted_out }
@@ -163,6 +166,7 @@ pub fn Game.dig(edit self, stretch: [Crossing]) {
   proved require not @has_dug
   claim if fails { identical(self, old self) }
   claim succeeds == (old @field).is_legal_stretch(stretch)
+  claim @meal == old @meal
   claim identical(@field.patches, old @field.patches) and @nights == old @nights
   claim if succeeds { @has_dug and stretch.size - 1 <= 6 }
   claim if succeeds {
@@ -190,6 +194,7 @@ pub fn Game.play_night(edit self, routes: [Route], pounces: [Crossing]) {
   claim if fails { identical(self, old self) }
   claim succeeds
     == (moves.are_legal_routes(old @field, routes) and moves.are_legal_pounces(old @field, pounces))
+  claim @meal == old @meal
   claim identical(@field.tunnels, old @field.tunnels)
   claim if succeeds { not @has_dug }
   claim if succeeds { @field.has_collapses_after(old @field, pounces) }

@@ -15,7 +15,9 @@ import ./tundra
 fn night_as_owl(edit state: Game, edit rng: Rng, dice: Dice) -> Outlook {
   proved require not state.has_dug
   claim if succeeds {
-    not state.has_dug and state.nights.size == old state.nights.size + 1
+    not state.has_dug
+      and state.nights.size == old state.nights.size + 1
+      and state.meal == old state.meal
   }
 
   // The routes are drawn once, before the player is asked, and are the ones that get played.
@@ -113,7 +115,9 @@ fn night_as_owl(edit state: Game, edit rng: Rng, dice: Dice) -> Outlook {
 fn night_as_lemmings(edit state: Game, edit rng: Rng, dice: Dice) -> Outlook {
   proved require not state.has_dug
   claim if succeeds {
-    not state.has_dug and state.nights.size == old state.nights.size + 1
+    not state.has_dug
+      and state.nights.size == old state.nights.size + 1
+      and state.meal == old state.meal
   }
 
   // The pounces are drawn once, before the player is asked, and are the ones that get played.
@@ -210,6 +214,10 @@ pub fn play(side: Side, seed: Int, meal: Meal) {
   claim before night_as_lemmings(state, _, dice) {
     identical(dice, Dice.new(seed, state.tonight()))
   }
+
+  // Every night is played with the meal that was asked for.
+  claim before night_as_owl(state, _, _) { state.meal == meal }
+  claim before night_as_lemmings(state, _, _) { state.meal == meal }
 
   // The game goes on just until the rules name a winner, and that's the verdict that it gives.
   claim before night_as_owl(state, _, _) { side is :owl and state.ending() is none }
