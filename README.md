@@ -9,6 +9,7 @@ either side, and a game lasts about eight nights.
     tmp/main                      # asks which side you'll play
     tmp/main owl
     tmp/main lemmings --seed 1    # the same seed and moves give the same game
+    tmp/main lemmings --meal 4    # a milder winter
 
 ## Playing
 The game begins by printing its rules. It reads one command a line, and prints UTF-8.
@@ -48,6 +49,16 @@ With `lemmings --seed 1`, the first three of those lines play this night:
 
 From then on, a second map shows how many nights you've used each crossing, and names your most
 predictable ones, with how many foragers were caught at each.
+
+## A milder winter
+The pups eat 7 food a night from night 3, and the owl wins if they go short. `--meal N` makes that any
+whole number from 1 to 7, whichever side you play. A seed lays out the same field, and the last line
+says how to play the game again:
+
+    To play this winter again, use --seed 1 --meal 4.
+
+The goals stay at 70 food and 12 catches, so keeping the pups fed isn't enough. If the lemmings are
+still short of 70 when the thaw comes, after night 12, the owl wins.
 
 ## The coach
 `hint` works at every question of a night, and costs no turn. It gives the move that the computer would
@@ -89,7 +100,11 @@ computer's lemmings have routes that win wherever you pounce, those are their wh
 A night is *lean* when the store holds less than its meal, and routes are *safe* if you can't win that
 night wherever you pounce, by hunger or by a twelfth catch. On a lean night that has safe routes but
 no certain win, the lemmings build their plan in the usual way, but each reply is the best of the safe
-ones (src/teams.stet). They don't dig for safety or for a certain win.
+ones (src/teams.stet). They don't dig for safety or for a certain win. On night 12, only a certain
+win is safe.
+
+The lemmings grow more careful as they get ahead of 7 food a night, the pace that reaches 70 by the thaw.
+Smaller meals don't change that pace, so they hurry just as much.
 
 ## What's proved
 The rules:
@@ -103,14 +118,14 @@ The rules:
 - The store equals deliveries minus meals, and is never negative. A forager that gets home delivers
   one load of its patch's food, and a caught one delivers nothing.
 - A patch loses one load for each delivery from it, and at most one a night. Nothing else changes it.
-- The pups eat 7 a night from the third night, or all that there is. They never go short while
-  there's food in the store.
+- From the third night the pups eat the game's meal, or all that there is if that's less. The meal
+  stays the same all winter, and they never go short while there's food in the store.
 - Only a pounce collapses a crossing. That lasts two nights, unless a stretch digs it out.
 - There's at most one dig a night, which the owl learns of before it chooses. It opens its stretch
   and adds no other tunnel, and the night adds none. No tunnel is ever lost.
 - The lemmings win exactly when they've delivered 70. Otherwise the owl wins exactly when it has 12
-  catches or the pups have gone short. The game stops then and no sooner, unless you leave, and
-  that's by the twelfth night.
+  catches, the pups have gone short or the twelfth night is over. The game stops then and no sooner,
+  unless you leave. With a meal of 7, the thaw alone never decides it.
 
 Fair play:
 - The computer's digs, and all the routes and pounces in its plans, are legal.
@@ -144,6 +159,7 @@ They don't rule out a crash or a hang. That a new field has room for its patches
 and no collapse, is checked at run time.
 
 The rest is only tested:
+- Reading `--meal` and the other options.
 - Reading a line as a command, filling in the way between its corners or stops, and that a legal
   `dig`, `send` or `go`, or the lemmings' `pass`, isn't met with the same question again.
 - All that's printed, including the maps, the percentages in the odds and the words of the verdict,
@@ -157,7 +173,7 @@ The rest is only tested:
 
 test/play.py plays whole games against the built program. It follows the tunnels, collapses, loads
 and habits from the first map and the moves alone, and checks every later map, each night's results
-and which moves are refused.
+and which moves are refused. It does that with every meal.
 
 test/coach.py types back every hint in 400 games on each side, and wins 238 as the lemmings and 187 as
 the owl. It also replays some nights with the move that dawn named.
