@@ -98,10 +98,10 @@ computer's lemmings have routes that win wherever you pounce, those are their wh
 (src/endgame.stet), so the odds at dawn are 100%.
 
 A night is *lean* when the store holds less than its meal, and routes are *safe* if you can't win that
-night wherever you pounce, by hunger or by a twelfth catch. On a lean night that has safe routes but
-no certain win, the lemmings build their plan in the usual way, but each reply is the best of the safe
-ones (src/teams.stet). They don't dig for safety or for a certain win. On night 12, only a certain
-win is safe.
+night wherever you pounce, by hunger, a twelfth catch or the thaw. So on night 12, only a certain win is
+safe. On a lean night that has safe routes but no certain win, the lemmings build their plan in the usual
+way, but each reply is the best of the safe ones (src/teams.stet). They don't dig for safety or for a
+certain win.
 
 The lemmings grow more careful as they get ahead of 7 food a night, the pace that reaches 70 by the thaw.
 Smaller meals don't change that pace, so they hurry just as much.
