@@ -130,10 +130,11 @@ The rules:
 Fair play:
 - The computer's digs, and all the routes and pounces in its plans, are legal.
 - The computer draws its routes or pounces once, before it asks for yours, and plays what it drew.
-- From that draw until the night is played, only the code that asks for your move prints anything,
-  and it's given just the game as it was before the draw, and the random numbers for your hints.
-- The dig, pounces or routes that are played for you are those of your command. `go` sends the
-  routes of your latest `send`, and never an earlier one's, even if the latest was mistyped.
+- Nothing that's printed before dawn is made from the move that it drew. The code that asks for your
+  move is given just the game as it was before the draw, and the random numbers for your hints.
+- The dig, pounces or routes that are played for you are those of your command.
+- `go` sends the routes of the latest line whose first word is `send`. If that line was refused, there's
+  nothing to send. A slip in the word itself, such as `sned`, leaves your earlier routes standing.
 - The odds at dawn are worked out from the plan that the move was drawn from.
 - The habits count just the nights on which a side used each unsheltered crossing, most used first.
 - The computer's lemmings never pass up a certain win. If, after their dig, any legal routes would
@@ -142,11 +143,13 @@ Fair play:
   move in their plan is, and you don't win that night.
 
 The coach:
-- A hint is made from just the game that you can see, the seed and the number of the night, so it's
-  never shown the computer's move. It can only read those, so asking changes nothing.
+- A hint is made from just the game that you can see, the seed and the number of the night, and never
+  from the computer's move. Asking for one changes nothing.
 - Every move that's chosen for a hint, or as the best at dawn, is legal for its night.
-- Hinted routes never pass up a certain win, nor safety on a lean night. The coach finds them to be a
-  certain win exactly when they are, and otherwise safe exactly when they are and the night is lean.
+- After your dig, hinted routes never pass up a certain win, nor safety on a lean night. A hinted dig
+  is only proved to be legal, and may miss a stretch that would give you either.
+- The coach finds its routes to be a certain win exactly when they are. Failing that, on a lean night,
+  it finds them safe exactly when they are.
 - The figures at dawn are for your move and the best one, against the plan that the computer drew from,
   on the field that you chose on. They average what the referee would record, to the nearest tenth,
   with halves rounded up.
@@ -167,7 +170,9 @@ The rest is only tested:
 - The coach's words, that its commands mean just its moves when typed back, the winter's totals, and
   that a `send` stands after a hint. That a hint's random numbers are unrelated to the computer's.
 - That a move is drawn as often as its odds say.
-- How a field is laid out, where the computer digs, and how well it plays when no win is certain.
+- How a field is laid out, and where the computer digs.
+- How good the computer's moves and the hints are, beyond certain wins and safety on a lean night. On
+  night 12, a hint may bring too little to reach 70, even when other routes could (see REVIEWS.md).
 - That the search for the best safe reply finds it, and doesn't crash, and that a safe plan is varied
   and learns your habits.
 
