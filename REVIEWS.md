@@ -52,3 +52,48 @@ NOTES.md allows each of these, but each can cost a player the game, or hand it t
 4. **A slip in the word `send` leaves the old plan standing.** After `send d1`, type `sned e5` or `send,e5`.
    It's refused, but `go` then sends the forager to d1. README.md said that this couldn't happen even with
    a mistyped `send`, and I've corrected it.
+
+## 2027-01-08, at 97fe413
+The review above judged the lemmings' moves, so this one looked at the owl's. Tried, through the built program:
+- About 11,000 games, asking on each night whether some pounces would win wherever the foragers went.
+- 1,600 games with a meal of 7, against a build from before `--meal`. They printed just the same, and
+  asking for hints, maps or help changed no dawn.
+- The odds at dawn and the winter's expectations in those games, against what came up. They agreed.
+- Random bytes, a byte-order mark, lines of 200,000 stops, the program piped into itself, a closed input,
+  a full output, and Ctrl-C and Ctrl-D at a terminal.
+- Apart from the program, all 106,040 ways to lay out the patches. There's always room for them.
+
+I saw no crash and no wrong count. There's one new bug. The code hasn't changed, so the one above still stands.
+
+### Bug: the owl's hints, and the computer's owl, pass up a certain win
+No written rule covers the owl here. I count it since the coach's advice can turn a won game into a lost one,
+and the owner has had the same fault mended in the lemmings ("a win that the computer hands me is worth nothing").
+
+1. **A hint on a lean night.** Run `owl --seed 555`, pounce on `d2 c3`, `d2 b3` three times and `b3 a4`, and
+   type `hint`. It's night 6, and the pups need 4 more food.
+   - **Right answer:** a pair such as `pounce c3 d4`. With d2 collapsed, every way to food runs through one
+     of those two, so the pups starve whatever the lemmings chose. Typed in, it prints `You win!`
+   - **What it did:** `Hint: pounce c1 c3`. Typed back, all three foragers get home by d4, with 17 food.
+     The next three hints (`b2 f5`, `g1 c5` and `e1 d2`) then end in `You lose.`
+2. **A hint on night 12.** Run `owl --seed 686 --meal 3`, and pounce on `d4 e4`, `d4 e5` six times, `g3 d4`,
+   `g2 d4`, `d4 f4` and `d4 e5`. Then type `hint`. The lemmings have 51, and need 19.
+   - **Right answer:** a move such as `pounce b4`. That cuts off a4, and leaves at most 7 + 5 + 5. It wins.
+   - **What it did:** `Hint: pounce d4 i4`. Typed back, the lemmings reach exactly 70, and `You lose.`
+3. **The computer's own owl.** Run `lemmings --seed 29`, and type these, one night to a line here:
+
+       dig f3 a3 a2; send h3, a2, f4 g4; go
+       dig g4 g3 b3; pass
+       dig c5 c3 g3; send h3, c5, f4 g4; go
+       dig b3 b4 g4; send g3 g4, h3; go
+
+   - **Right answer:** on night 4 the pups need 6. Pounces on g3 and f4 leave only c5, which gives 5.
+   - **What it did:** it pounced on c3 and f4, both foragers got home, and the game went on. It isn't a
+     freak draw, since its odds for g3 were only 54%.
+
+**How often:** in 1,500 games with a meal of 7, I played an owl who cuts off the richest food, and takes
+the hint on lean nights and from night 10. Of 167 lean nights with a certain win, the hint missed it on 17.
+The lemmings survived 9 of those, and went on to win 4. The computer's owl seldom misses one on a lean night
+(3 of 1,620), but on night 12, with `--meal 1` or `4`, it missed 44 of 62, and lost 6 of those games.
+
+README.md says that the computer's moves and the hints are only tested "beyond certain wins". A reader
+could take that to cover the owl's certain wins too, but only the lemmings' are proved.
