@@ -556,3 +556,60 @@ test "lemmings who feed the pups all winter, but stop short of 70, lose at the t
       """)
   })
 }
+
+// Plays these lines, which are separated by semicolons or line breaks.
+fn played_with(arguments: Str, lines: Str) -> Text {
+  transcript(arguments, lines.replace(";", "\n"))
+}
+
+// The lines of the latest hint.
+fn last_hint(played: Str) -> List<Text> {
+  hint = played.split_text("Hint: ").last() else panic("a split has at least one part")
+  hint.cut_text("\n> ").0.lines().map(line => "{line}")
+}
+
+// Expects a hint after the earlier lines to be one of the wins, to say so, and to win the game.
+fn expect_winning_hint(arguments: Str, earlier: Str, wins: [Str]) {
+  hint = last_hint(played_with(arguments, "{earlier}; hint"))
+  pounces = Set.of(places(hint[0].trim_prefix("pounce ")))
+  expect wins.any(win => Set.of(places(win)) == pounces)
+  expect hint.last() == "That wins wherever the foragers go."
+  expect played_with(arguments, "{earlier}; {hint[0]}").contains("You win!")
+}
+
+test "the owl's hint starves the pups when it can, and promises nothing before that"
+    with scenarios {
+  with_game(() => {
+    earlier = "pounce d2 c3; pounce d2 b3; pounce d2 b3; pounce d2 b3; pounce b3 a4"
+    expect_winning_hint("owl --seed 555", earlier, ["b3 c4", "c3 c4", "c3 d4"])
+
+    hinted = played_with("owl --seed 555", earlier.replace("pounce", "hint; pounce"))
+    expect hinted.count("Hint: ") == 5 and not hinted.contains("wherever")
+  })
+}
+
+test "on the last night, the owl's hint keeps the lemmings from 70 when it can" with scenarios {
+  with_game(() => {
+    earlier = """
+      pounce f4 i4; pounce h3 f4; pounce g3 f4; pounce h3 f5; pounce h3 e4; pounce h3 f5
+      pounce h3 h5; pounce i3 h5; pounce f2; pounce f2 e2; pounce e4 f2
+      """
+    expect_winning_hint("owl --seed 2546 --meal 4", earlier, ["e2 c4", "e2 d4"])
+  })
+}
+
+test "the computer's owl starves the pups when it can" with scenarios {
+  with_game(() => {
+    played = played_with(
+      "lemmings --seed 29",
+      """
+        dig f3 a3 a2; send h3, a2, f4 g4; go
+        dig g4 g3 b3; pass
+        dig c5 c3 g3; send h3, c5, f4 g4; go
+        dig b3 b4 g4; send g3 g4, h3; go
+        """,
+    )
+    expect lines_with(played, "odds were")[3] == "The owl's odds were: g3 100%, f4 100%."
+    expect played.count("Dawn") == 4 and played.contains("onto the open snow.\nYou lose.")
+  })
+}
