@@ -43,6 +43,7 @@ fn stakes(state: Game) -> Stakes {
 
 pub fn choose_pounces(state: Game, edit rng: Rng) -> Choice<List<Crossing>> {
   claim every pounces in result.plan { moves.are_legal_pounces(state.field, pounces) }
+  claim every pounces in result.plan { not state.passes_up_an_owl_win(pounces) }
   claim result.plan.has(result.move)
 
   var planner = Planner.new(state.field, stakes(state), edit rng)

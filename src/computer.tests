@@ -1,5 +1,7 @@
 import ./field { Patch }
-import ./helpers { at, four_spokes, late_game, line, no_certain_win, places, small_field }
+import ./helpers {
+  at, four_spokes, late_game, line, no_certain_win, places, random_positions, small_field,
+}
 import ./tundra
 
 fn self_play(seed: Int) -> Game {
@@ -317,4 +319,27 @@ test "on the last night, no forager is held back, however full the store" (meal:
   var state = no_certain_win(meal), rng = random.new(1)
   while state.tonight() < 12 { state.play_night([], []) }
   expect choose_routes(state, edit rng).plan.all(routes => routes.size == 3)
+}
+
+// Has the referee play the pounces against the richest routes that keep clear of them.
+fn beats_every_route(state: Game, pounces: [Crossing]) -> Bool {
+  var blocked = copy state.field, played = copy state
+  blocked.end_night(state.field.collapses.map(collapse => collapse.crossing) + pounces)
+  played.play_night(helpers.ways_to_food(blocked).first_items(moves.max_foragers), pounces)
+  played.ending()?.winner == :owl
+}
+
+test "if any pounces would win whatever routes were sent, every move in the owl's plan does" {
+  set_time_limit(120s)
+  winnable = random_positions(40).filter(state => {
+    legal_pounces(state.field).any(pounces => beats_every_route(state, pounces))
+  })
+
+  var rng = random.new(1)
+  expect winnable.size >= 40
+  for state in winnable {
+    for pounces in Set.of(choose_pounces(state, edit rng).plan) {
+      expect beats_every_route(state, pounces)
+    }
+  }
 }

@@ -161,6 +161,19 @@ pub spec fn Game.passes_up_safety(self, routes: [Route]) -> Bool {
     and any others: List<Route> { @is_safe(others) }
 }
 
+// The pounces are legal, and the owl wins tonight whatever legal routes are sent, or if none are.
+pub spec fn Game.is_certain_owl_win(self, pounces: [Crossing]) -> Bool {
+  moves.are_legal_pounces(@field, pounces) and every routes: List<Route> {
+    if moves.are_legal_routes(@field, routes) {
+      not @survives(routes, pounces.first() else grid.nest, pounces.last() else grid.nest)
+    }
+  }
+}
+
+pub spec fn Game.passes_up_an_owl_win(self, pounces: [Crossing]) -> Bool {
+  not @is_certain_owl_win(pounces) and any others: List<Crossing> { @is_certain_owl_win(others) }
+}
+
 pub fn Game.dig(edit self, stretch: [Crossing]) {
   require not @has_dug
   proved require not @has_dug

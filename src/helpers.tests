@@ -1,8 +1,11 @@
 // Lets tests name crossings as a player does, and gives them positions to play from.
+import random { Rng }
 import ./field { Field, Food, Patch }
 import ./game { Game, Meal }
 import ./grid { Crossing }
 import ./moves { Route }
+import ./routing
+import ./tundra
 
 pub fn at(name: Str) -> Crossing { Crossing.named(name) else panic("not a crossing") }
 
@@ -72,4 +75,44 @@ pub fn no_certain_win(meal: Meal = game.full_meal) -> Game {
     ["e3 e1", "c1 g1", "e3 b3", "a5 a3 b3"],
     meal,
   )
+}
+
+// The positions after each night's dig, in this many games of random moves, with every meal.
+pub fn random_positions(games: Int) -> List<Game> {
+  List.filled_by(games, seed => random_game(seed, 1 + seed % game.full_meal)).flat_map(all => all)
+}
+
+// Each night is tried several times, so that the game lasts.
+fn random_game(seed: Int, meal: Meal) -> List<Game> {
+  var rng = random.new(seed), positions = List<Game>()
+  var state = Game.new(tundra.new_field(edit rng), meal)
+  most_foragers = 1 + rng.below(moves.max_foragers)
+  loop {
+    start = rng.choice(state.field.reachable().keys()) else grid.nest
+    site = rng.choice(state.field.patches.keys()) else grid.nest
+    stretch = grid.line_through([start, site])
+    state.dig(stretch.first_items(field.max_stretch_steps + 1)) catch _ {}  // It may be open.
+    positions.push(state)
+
+    mornings = List.filled_by(10, _ => after_a_random_night(state, most_foragers, edit rng))
+    state = mornings.first_where(morning => morning.ending() is none) else return positions
+  }
+}
+
+fn after_a_random_night(take state: Game, most_foragers: Int, edit rng: Rng) -> Game {
+  var routes = ways_to_food(state.field)
+  rng.shuffle(edit routes)
+  routes.truncate(rng.below(most_foragers + 1))
+  var pounces = Set.of(moves.exposed_crossings(state.field, routes)).keys()
+  rng.shuffle(edit pounces)
+  pounces.truncate(rng.below(moves.max_pounces + 1))
+  state.play_night(routes, pounces) catch _ { panic("the moves are legal") }
+  state
+}
+
+// The shortest route to each patch that's in reach, richest first.
+pub fn ways_to_food(ground: Field) -> List<Route> {
+  ground.patches.keys()
+    .sorted_by(site => -ground.patches[site].food.load)
+    .filter_map(site => routing.route_through(ground, [site]) catch _ { return none })
 }

@@ -33,6 +33,7 @@ pub fn routes(state: Game, dice: Dice) -> Choice<List<Route>> uses nothing {
 
 pub fn pounces(state: Game, dice: Dice) -> Choice<List<Crossing>> uses nothing {
   claim result.plan.has(result.move) and moves.are_legal_pounces(state.field, result.move)
+  claim not state.passes_up_an_owl_win(result.move)
 
   var rng = dice.rng
   computer.choose_pounces(state, edit rng)

@@ -182,6 +182,9 @@ fn night_as_lemmings(edit state: Game, edit rng: Rng, dice: Dice) -> Outlook {
       and report.routes_reckoning(reckoned) called
   }
 
+  // If tonight's dig leaves the owl a certain win, the pounces that get played are one.
+  claim before Game.play_night(dug, _, pounces) { not dug.passes_up_an_owl_win(pounces) }
+
   Console.print(report.maps(state, :lemmings))
   if player.ask_stretch(state, dice) is some(stretch) {
     state.dig(stretch) catch _ { panic("the player is asked until the stretch is legal") }
