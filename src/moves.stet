@@ -175,3 +175,27 @@ pub fn walk(field: Field, route: Route, pounces: [Crossing]) -> Trip {
   caught_at = route.first_where(crossing => pounces.has(crossing))
   Trip { route, food: field.patches[destination(route)].food, caught_at }
 }
+
+pub fn legal_pounces(field: Field) -> List<List<Crossing>> {
+  claim every pounces: List<Crossing> { result.has(pounces) == are_legal_pounces(field, pounces) }
+
+  var all: List<List<Crossing>> = [[]]
+  crossings = grid.crossings()
+  for i, first in crossings {
+    invariant all.has([]) and every done in crossings[..i] {
+      all.has([done]) and every second in crossings { all.has([done, second]) }
+    }
+
+    all.push([first])
+    for second in crossings { all.push([first, second]) }
+  }
+
+  prove every first: Crossing, second: Crossing { all.has([first]) and all.has([first, second]) }
+  prove every pounces: List<Crossing> {
+    if pounces.size <= 2 { all.has(pounces) }
+  } by {
+    prove pounces == [] or pounces == [pounces[0]] or pounces == [pounces[0], pounces[1]]
+  }
+
+  all.filter(pounces => pounces_fault(field, pounces) is none)
+}

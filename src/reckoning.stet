@@ -251,32 +251,6 @@ fn ambush_totals(field: Field, ambushes: [List<Crossing>], plan: [List<Route>]) 
   })
 }
 
-fn legal_pounces(field: Field) -> List<List<Crossing>> {
-  claim every pounces: List<Crossing> {
-    result.has(pounces) == moves.are_legal_pounces(field, pounces)
-  }
-
-  var all: List<List<Crossing>> = [[]]
-  crossings = grid.crossings()
-  for i, first in crossings {
-    invariant all.has([]) and every done in crossings[..i] {
-      all.has([done]) and every second in crossings { all.has([done, second]) }
-    }
-
-    all.push([first])
-    for second in crossings { all.push([first, second]) }
-  }
-
-  prove every first: Crossing, second: Crossing { all.has([first]) and all.has([first, second]) }
-  prove every pounces: List<Crossing> {
-    if pounces.size <= 2 { all.has(pounces) }
-  } by {
-    prove pounces == [] or pounces == [pounces[0]] or pounces == [pounces[0], pounces[1]]
-  }
-
-  all.filter(pounces => moves.pounces_fault(field, pounces) is none)
-}
-
 // The best pounces could expect the most catches, and of those that could, the least food.
 fn best_pounces(field: Field, plan: [List<Route>]) -> List<Crossing> {
   claim moves.are_legal_pounces(field, result)
@@ -287,7 +261,7 @@ fn best_pounces(field: Field, plan: [List<Route>]) -> List<Crossing> {
     }
   }
 
-  legal = legal_pounces(field)
+  legal = moves.legal_pounces(field)
   best = ambush_totals(field, legal, plan).find_max_by(totals => (totals.catches, -totals.food))
   legal[best else panic("the owl can always pass")]
 }
