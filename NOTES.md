@@ -26,7 +26,9 @@ food would win with `--meal 1`.
     expect more than the one named at dawn.
 13. The pups never eat more than the meal (`--meal`, 1 to 7) in a night, and go short only when there's
     less than that to eat.
-14. Without `--meal`, or with `--meal 7`, every game prints just what it did before there was that option.
+14. A game prints just the same with `--meal 7` as without `--meal`.
+15. Neither the computer's owl nor a hint for the owl passes up a certain win: legal pounces that win
+    tonight whatever legal routes are sent, or if none are. Every move in the plan is then such a win.
 
 ## Other rules that a player would notice
 - A collapse lasts two nights, unless it's dug out sooner.
@@ -48,6 +50,7 @@ food would win with `--meal 1`.
 - Where no win is certain, the computer takes more risk for a load that would win than for an ordinary
   one, and as the owl it guards such a load more. Its foragers may still stay home if the owl can
   stop them all.
+- The owl's certain win is one move, with odds of 100%. It's a `pass` if the lemmings would lose anyway.
 - The computer doesn't dig for a certain win or a safe move, and may miss a stretch that would give one.
 - Its lemmings keep to safe moves only on a lean night. On any other they may risk the twelfth catch, and
   where no move is safe they may pass up a certain meal.

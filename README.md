@@ -74,8 +74,9 @@ they come with its odds. Here's the same night, with `dig d3 a3 a2` between two 
     Hint: send e3-e4-e5, e3-d3-c3-b3-a3-a2, e3-f3-f4-g4
     The hint's odds: d2 83%, e4 82%, f4 81%, a3 52%, b3 52%, c3 52%.
 
-A hint says when its routes win wherever the owl pounces, or else are safe on a lean night (see below).
-It depends only on the seed and the moves played, so asking again repeats it.
+A hint says when its routes win wherever the owl pounces, or else are safe on a lean night (see below),
+and when its pounces win wherever the foragers go. It depends only on the seed and the moves played, so
+asking again repeats it.
 
 Dawn tells a bad move from bad luck. What a move can *expect* is its food and catches, averaged over the
 computer's whole plan, on the field as it was when you chose. Had you sent just one forager, to a2:
@@ -95,7 +96,8 @@ and draws its move from the list. Playing itself, it won 217 of 400 games as the
 
 A load that would win the game counts for far more than an ordinary one. And if, after their dig, the
 computer's lemmings have routes that win wherever you pounce, those are their whole plan
-(src/endgame.stet), so the odds at dawn are 100%.
+(src/endgame.stet), so the odds at dawn are 100%. Its owl does the same with pounces that win wherever
+your foragers go, by leaving too little food in reach on a lean night or the last.
 
 A night is *lean* when the store holds less than its meal, and routes are *safe* if you can't win that
 night wherever you pounce, by hunger, a twelfth catch or the thaw. So on night 12, only a certain win is
@@ -141,6 +143,8 @@ Fair play:
   reach 70 food wherever you pounced, every move in their plan does, and they win that night.
 - They never pass up safety on a lean night. If, after their dig, any legal routes are safe, every
   move in their plan is, and you don't win that night.
+- The computer's owl never passes up a certain win. If, after your dig, any legal pounces would win that
+  night whatever routes you sent, or if you sent none, every move in its plan does.
 
 The coach:
 - A hint is made from just the game that you can see, the seed and the number of the night, and never
@@ -148,6 +152,7 @@ The coach:
 - Every move that's chosen for a hint, or as the best at dawn, is legal for its night.
 - After your dig, hinted routes never pass up a certain win, nor safety on a lean night. A hinted dig
   is only proved to be legal, and may miss a stretch that would give you either.
+- Hinted pounces never pass up a certain win, and the coach finds them to be one exactly when they are.
 - The coach finds its routes to be a certain win exactly when they are. Failing that, on a lean night,
   it finds them safe exactly when they are.
 - The figures at dawn are for your move and the best one, against the plan that the computer drew from,

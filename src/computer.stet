@@ -46,6 +46,8 @@ pub fn choose_pounces(state: Game, edit rng: Rng) -> Choice<List<Crossing>> {
   claim every pounces in result.plan { not state.passes_up_an_owl_win(pounces) }
   claim result.plan.has(result.move)
 
+  if endgame.winning_pounces(state) is some(pounces) { return draw([pounces], edit rng) }
+
   var planner = Planner.new(state.field, stakes(state), edit rng)
   var plan = planner.plan(planning_rounds).pounces
   for night in state.nights {

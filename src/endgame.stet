@@ -1,7 +1,10 @@
-// Finds routes that bring home enough food tonight, wherever the owl pounces.
+// Finds moves that settle tonight whatever the other side does: routes that bring home enough food,
+// and pounces that win.
 import ./field { Field }
+import ./game { Game }
 import ./grid { Crossing }
 import ./moves { Route }
+import ./reckoning
 import ./routing { Trail }
 
 part proofs/endgame
@@ -59,6 +62,44 @@ fn three_separate(trails: [Trail]) -> (Trail, Trail, Trail)? {
       third = others.first_where(trail => are_separate(second, trail)) else continue
       return (first, second, third)
     }
+  }
+
+  none
+}
+
+fn gets_through(state: Game, routes: [Route], pounces: [Crossing]) -> Bool {
+  outcome = moves.outcome(state.field, routes, pounces)
+  outcome.catches == 0 and outcome.food >= state.food_to_survive()
+}
+
+// Routes that would get the lemmings through the night, if they knew of these pounces. They needn't
+// lose a forager then, so catches never make a win certain.
+pub fn escape_from(state: Game, pounces: List<Crossing>) -> List<Route>? {
+  require state.catches() < game.catches_to_win
+  proved require moves.are_legal_pounces(state.field, pounces)
+  claim (result is none) == state.is_certain_owl_win(pounces)
+  claim if result is some(routes) { moves.are_legal_routes(state.field, routes) }
+
+  routes = reckoning.best_reply(state.field, pounces)
+  if gets_through(state, routes, pounces) { routes } else { none }
+}
+
+pub fn winning_pounces(state: Game) -> List<Crossing>? {
+  require state.catches() < game.catches_to_win
+  claim match result {
+    some(pounces) => state.is_certain_owl_win(pounces)
+    none => every pounces: List<Crossing> { not state.is_certain_owl_win(pounces) }
+  }
+
+  // An escape is slow to find, but gets past most other pounces too. The first is to stay home.
+  var escapes: List<List<Route>> = [[]]
+  legal = moves.legal_pounces(state.field)
+  for i, pounces in legal {
+    invariant every routes in escapes { moves.are_legal_routes(state.field, routes) }
+    invariant every tried in legal[..i] { not state.is_certain_owl_win(tried) }
+
+    if escapes.any(routes => gets_through(state, routes, pounces)) { continue }
+    escapes.push(escape_from(state, pounces) else return pounces)
   }
 
   none

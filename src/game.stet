@@ -138,6 +138,12 @@ pub spec fn Game.passes_up_a_win(self, routes: [Route]) -> Bool {
   not @is_certain_win(routes) and any others: List<Route> { @is_certain_win(others) }
 }
 
+// The owl wins tonight unless this much food gets home.
+pub fn Game.food_to_survive(self) -> Int {
+  to_win = winter_food - @deliveries()
+  if @is_last_night() { to_win } else { min(@meals_due() - @store, to_win) }
+}
+
 // Once these routes have met these pounces, the owl hasn't won.
 pub spec fn Game.survives(self, routes: [Route], first: Crossing, second: Crossing) -> Bool {
   haul = moves.haul(@field, routes, first, second)
@@ -163,6 +169,7 @@ pub spec fn Game.passes_up_safety(self, routes: [Route]) -> Bool {
 
 // The pounces are legal, and the owl wins tonight whatever legal routes are sent, or if none are.
 pub spec fn Game.is_certain_owl_win(self, pounces: [Crossing]) -> Bool {
+  opaque
   moves.are_legal_pounces(@field, pounces) and every routes: List<Route> {
     if moves.are_legal_routes(@field, routes) {
       not @survives(routes, pounces.first() else grid.nest, pounces.last() else grid.nest)

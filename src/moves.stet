@@ -199,3 +199,19 @@ pub fn legal_pounces(field: Field) -> List<List<Crossing>> {
 
   all.filter(pounces => pounces_fault(field, pounces) is none)
 }
+
+pub data Outcome { food: Int, catches: Int }
+
+// What a night with these moves would come to.
+pub fn outcome(field: Field, routes: [Route], pounces: [Crossing]) -> Outcome {
+  claim if are_legal_pounces(field, pounces) {
+    result.food == haul(field, routes, pounces.first() else nest, pounces.last() else nest)
+      and result.catches == toll(field, routes, pounces.first() else nest, pounces.last() else nest)
+  }
+
+  trips = routes.map(route => walk(field, route, pounces))
+  Outcome {
+    food: trips.sum(trip => trip.delivery()),
+    catches: trips.count(trip => trip.caught_at is not none),
+  }
+}

@@ -157,6 +157,7 @@ fn best_team(candidates: [Prospect]) -> List<Prospect> {
 fn best_routes(field: Field, plan: [List<Crossing>]) -> List<Route> {
   proved require every pounces in plan { moves.are_legal_pounces(field, pounces) }
   claim moves.are_legal_routes(field, result)
+  claim every route in result { food_fetched(field, route, plan) > 0 }
   claim every others: List<Route> {
     if moves.are_legal_routes(field, others) {
       (food_for_routes(field, others, plan), -catches_for_routes(others, plan))
@@ -197,6 +198,30 @@ fn best_routes(field: Field, plan: [List<Crossing>]) -> List<Route> {
   }
 
   best
+}
+
+// The routes that bring the most food past these pounces, and lose no forager to them.
+pub fn best_reply(field: Field, pounces: List<Crossing>) -> List<Route> {
+  proved require moves.are_legal_pounces(field, pounces)
+  spec first = pounces.first() else grid.nest
+  spec second = pounces.last() else grid.nest
+  claim moves.are_legal_routes(field, result) and moves.toll(field, result, first, second) == 0
+  claim every others: List<Route> {
+    if moves.are_legal_routes(field, others) {
+      moves.haul(field, others, first, second) <= moves.haul(field, result, first, second)
+    }
+  }
+
+  prove every routes: List<Route> {
+    food_for_routes(field, routes, [pounces]) == moves.haul(field, routes, first, second)
+  } by {
+    prove every route in routes {
+      is_caught(route, pounces)
+        == (moves.is_exposed(field, route, first) or moves.is_exposed(field, route, second))
+    }
+  }
+
+  best_routes(field, [pounces])
 }
 
 pub fn of_routes(field: Field, routes: [Route], plan: [List<Crossing>]) -> Reckoning<List<Route>> {

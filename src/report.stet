@@ -1,6 +1,7 @@
 // Puts the state of the game, and each night's results, into words.
 import ./chart
 import ./computer { Assurance, Choice }
+import ./endgame
 import ./game { Ending, Game, Night, Side }
 import ./grid { Crossing }
 import ./habits
@@ -134,8 +135,12 @@ pub fn routes_hint(state: Game, hint: Choice<List<Route>>) -> Text {
   "{text}\n{promise_of(assurance)}"
 }
 
-pub fn pounces_hint(hint: Choice<List<Crossing>>) -> Text {
-  drawn_hint(pounce_command(hint.move), hint.plan)
+pub fn pounces_hint(state: Game, hint: Choice<List<Crossing>>) -> Text {
+  proved require moves.are_legal_pounces(state.field, hint.move)
+
+  text = drawn_hint(pounce_command(hint.move), hint.plan)
+  if endgame.escape_from(state, hint.move) is not none { return text }
+  "{text}\nThat wins wherever the foragers go."
 }
 
 fn drawn_hint(command: Str, plan: [List<Crossing>]) -> Text {
