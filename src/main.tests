@@ -613,3 +613,45 @@ test "the computer's owl starves the pups when it can" with scenarios {
     expect played.count("Dawn") == 4 and played.contains("onto the open snow.\nYou lose.")
   })
 }
+
+test "on the last night, the hint goes for enough food to win" with scenarios {
+  with_game(() => {
+    earlier = """
+      dig e3 e1 a1; send f3-f2-f1, e2-e1-d1-c1-b1, e4-e5; go
+      dig c2 d2 d1 f1 f2 e2; pass
+      dig b5 b3 e3 e4; pass
+      dig b5 b3 c3 c2 d2 d3; pass
+      dig b1 b3 e3 e4; send d3-c3-b3-b2-b1, d3-c3-b3-b4-b5, f3-f2-f1; go
+      dig f2 b2 b3 c3; send e2-e1-d1-c1-b1, f3-f2-f1, d3-c3-b3-b4-b5; go
+      dig b2 d2 d3 c3 c4 d4; send e2-e1-d1-c1-b1, f3-f2-f1, e4-e5; go
+      dig f3 f5 b5; send f3-f4-f5-e5-d5-c5-b5, d3-d2-c2, d3-d2-d1-c1-b1; go
+      dig b2 a2 a3 d3 d2; send e4-e5-d5-c5-b5, d3-d2-c2-b2-b1, e4-e5; go
+      dig g5 g3 c3; pass
+      dig i5 e5 e4 f4; pass
+      dig h5 e5 e3 d3; hint
+      """
+    played = played_with("lemmings --seed 278 --meal 1", "{earlier}; send c2, f1, i5; go")
+    expect played.contains("55 of 70 food") and played.contains("You win!")
+    expect played.contains("reach: b5 (7), i5 (7), a3 (5), g5 (5), f1 (4), c2 (4).")
+
+    loads = Map.of_pairs([("b5", 7), ("i5", 7), ("a3", 5), ("g5", 5), ("f1", 4), ("c2", 4)])
+    hint = last_hint(played)
+    expect routes_in(hint[0]).sum(route => loads[route.last_bytes(2)]) >= 15
+    expect hint[1].count("100%") < hint[1].count("%")
+  })
+}
+
+test "the computer's lemmings don't stay home when they'd need more than a night can bring"
+    with scenarios {
+  with_game(() => {
+    played = played_with(
+      "owl --seed 166 --meal 1",
+      """
+        pounce d2 c3; pounce d2 c3; pounce d2 c3; pounce g2 c3; pounce b2 d2
+        pounce d2 c3; pounce d2 c3; pounce d2 c3; pounce d2 b4; pounce d2 c3; pass
+        """,
+    )
+    delivered = lines_with(played, "Store: ").map(line => line.words().get(1)?.to_int() else 0)
+    expect delivered[9] == 46 and delivered[10] >= 50
+  })
+}
