@@ -89,6 +89,7 @@ pub fn choose_routes(state: Game, edit rng: Rng) -> Choice<List<Route>> {
   claim every routes in result.plan { moves.are_legal_routes(state.field, routes) }
   claim every routes in result.plan { not state.passes_up_a_win(routes) }
   claim every routes in result.plan { not state.passes_up_safety(routes) }
+  claim every routes in result.plan { not state.gives_up_needlessly(routes) }
   claim result.plan.has(result.move)
 
   if endgame.sure_routes(state.field, stakes(state).food_needed) is some(routes) {

@@ -1,7 +1,8 @@
-import ./field { Patch }
+import ./field { Food, Patch }
 import ./helpers {
   at, four_spokes, late_game, line, no_certain_win, places, random_positions, small_field,
 }
+import ./routing
 import ./tundra
 
 fn self_play(seed: Int) -> Game {
@@ -341,5 +342,90 @@ test "if any pounces would win whatever routes were sent, every move in the owl'
     for pounces in Set.of(choose_pounces(state, edit rng).plan) {
       expect beats_every_route(state, pounces)
     }
+  }
+}
+
+// With every forager home, three loads of berries a night would still take the lemmings to 70.
+fn keeps_hope(state: Game, routes: [Route]) -> Bool {
+  var played = copy state
+  played.play_night(routes, [])
+  played.deliveries() + 21 * (12 - played.nights.size) >= 70
+}
+
+// It takes three foragers who share no crossing to be sure of any food.
+fn safe_moves(state: Game) -> List<List<Route>> {
+  var teams: List<List<routing.Trail>> = [[]]
+  for trail in routing.sensible_trails(state.field) {
+    teams += teams
+      .filter(team => team.size < 3 and team.all(other => endgame.are_separate(trail, other)))
+      .map(team => team + [trail])
+  }
+
+  teams
+    .map(team => team.map(trail => trail.route))
+    .filter(routes => routes.size == 3 and survives_every_ambush(state, routes))
+}
+
+// Expects the plan to be safe if it has to be, and then to keep hope if it can.
+fn expect_hopeful_plan(state: Game) {
+  var rng = random.new(1)
+  plan = Set.of(choose_routes(state, edit rng).plan)
+  safe = if state.store < state.meals_due() { safe_moves(state) } else { [] }
+  richest = helpers.ways_to_food(state.field)
+  can_hope = if safe.is_empty() {
+    keeps_hope(state, richest.first_items(moves.max_foragers))
+  } else {
+    safe.any(routes => keeps_hope(state, routes))
+  }
+
+  for routes in plan {
+    expect keeps_hope(state, routes) == can_hope
+    expect safe.is_empty() or survives_every_ambush(state, routes)
+  }
+}
+
+test "when staying home would be giving up, no move in the plan gives up unless it has to" {
+  set_time_limit(120s)
+  behind = random_positions(60).filter(state => not keeps_hope(state, []))
+  expect behind.size >= 60
+  for state in behind { expect_hopeful_plan(state) }
+}
+
+// A lean eleventh night, with four ways out to six patches. The lemmings have delivered 28 food and
+// `last_load`, so they give up with less than 17, 16 or 14.
+fn lean_and_behind(foods: [Food; 6], last_load: Food, extra_tunnel: [Crossing]) -> Game {
+  var patches = Map.of_pairs([
+    (at("e5"), Patch { food: :berries }),
+    (at("c5"), Patch { food: :berries, loads_left: 1 }),
+    (at("g5"), Patch { food: last_load, loads_left: 1 }),
+  ])
+  for i, site in places("a3 a1 d1 f1 i3 i1") { patches[site] = Patch { food: foods[i] } }
+  var ground = Field.new(patches)
+  for corners in ["a1 a3 i3 i1", "d3 d1", "f3 f1", "e3 e5", "c5 g5"] { ground.dig(line(corners)) }
+  ground.dig(grid.line_through(extra_tunnel))
+
+  var state = game_after(ground, [("e5, e5 c5, e5 g5", ""), ("e5", ""), ("e5", "")], meal: 4)
+  while state.tonight() < 11 { state.play_night([], []) }
+  state
+}
+
+test "on a lean night safety comes first, and then not giving up" (
+  foods: [Food; 6],
+  last_load: Food,
+  extra_tunnel: [Crossing; 2],
+) {
+  expect_hopeful_plan(lean_and_behind(foods, last_load, extra_tunnel))
+}
+
+test "on a lean night, the lemmings go for 17 food only if they can do it safely" {
+  // One pounce could catch the foragers to both a3 and a1.
+  (foods, can_hope) = each(
+    ([Food.berries, :moss, :sedge, :moss, :sedge, :moss], true),
+    ([Food.berries, :berries, :moss, :moss, :moss, :moss], false),
+  )
+  state = lean_and_behind(foods, :moss, [])
+  var rng = random.new(1)
+  for routes in Set.of(choose_routes(state, edit rng).plan) {
+    expect survives_every_ambush(state, routes) and keeps_hope(state, routes) == can_hope
   }
 }

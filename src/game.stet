@@ -167,6 +167,21 @@ pub spec fn Game.passes_up_safety(self, routes: [Route]) -> Bool {
     and any others: List<Route> { @is_safe(others) }
 }
 
+// Even with all these foragers home, the lemmings would need more than 21 for each night left.
+pub spec fn Game.gives_up(self, routes: [Route]) -> Bool {
+  70 - @deliveries() - moves.full_haul(@field, routes) > 21 * max(12 - (@nights.size + 1), 0)
+}
+
+// The routes give up, though others needn't, and at no cost in safety on a lean night.
+pub spec fn Game.gives_up_needlessly(self, routes: [Route]) -> Bool {
+  opaque
+  @gives_up(routes) and any others: List<Route> {
+    moves.are_legal_routes(@field, others)
+      and not @gives_up(others)
+      and not @passes_up_safety(others)
+  }
+}
+
 // The pounces are legal, and the owl wins tonight whatever legal routes are sent, or if none are.
 pub spec fn Game.is_certain_owl_win(self, pounces: [Crossing]) -> Bool {
   opaque

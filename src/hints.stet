@@ -26,6 +26,7 @@ pub fn stretch(state: Game, dice: Dice) -> List<Crossing>? uses nothing {
 pub fn routes(state: Game, dice: Dice) -> Choice<List<Route>> uses nothing {
   claim result.plan.has(result.move) and moves.are_legal_routes(state.field, result.move)
   claim not state.passes_up_a_win(result.move) and not state.passes_up_safety(result.move)
+  claim not state.gives_up_needlessly(result.move)
 
   var rng = dice.rng
   computer.choose_routes(state, edit rng)

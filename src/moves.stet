@@ -107,6 +107,11 @@ pub spec fn load_of(field: Field, route: Route) -> Int {
   field.patches.get(route[route.size - 1])?.food.load else 0
 }
 
+// The food that the routes bring if every forager gets home.
+pub spec fn full_haul(field: Field, routes: [Route]) -> Int {
+  routes.sum(route => load_of(field, route))
+}
+
 // The food that gets home past two pounces. A sheltered crossing stands for one that isn't made.
 pub spec fn haul(field: Field, routes: [Route], first: Crossing, second: Crossing) -> Int {
   routes.sum(route => {

@@ -93,6 +93,9 @@ fn night_as_owl(edit state: Game, edit rng: Rng, dice: Dice) -> Outlook {
   // If it leaves a safe move on a lean night, the routes that get played are safe.
   claim before Game.play_night(dug, routes, _) { not dug.passes_up_safety(routes) }
 
+  // Short of that, they give up only if they have to.
+  claim before Game.play_night(dug, routes, _) { not dug.gives_up_needlessly(routes) }
+
   if computer.choose_stretch(state, edit rng) is some(stretch) {
     state.dig(stretch) catch _ { panic("the computer digs only legal stretches") }
     Console.print(report.digging(stretch))
