@@ -29,6 +29,9 @@ food would win with `--meal 1`.
 14. A game prints just the same with `--meal 7` as without `--meal`.
 15. Neither the computer's owl nor a hint for the owl passes up a certain win: legal pounces that win
     tonight whatever legal routes are sent, or if none are. Every move in the plan is then such a win.
+16. Neither the computer's lemmings nor hinted routes give up when they needn't, except to be safe on a
+    lean night. A move gives up if, with all its foragers home, they'd still need more than 21 for each
+    night that's left. If some safe routes don't give up, every move in the plan is one of those.
 
 ## Other rules that a player would notice
 - A collapse lasts two nights, unless it's dug out sooner.
@@ -49,9 +52,12 @@ food would win with `--meal 1`.
 - If both sides reach their goals on the same night, the lemmings win.
 - Where no win is certain, the computer takes more risk for a load that would win than for an ordinary
   one, and as the owl it guards such a load more. Its foragers may still stay home if the owl can
-  stop them all.
+  stop them all, unless that would be giving up.
+- On a night when staying home would be giving up, the lemmings' plan stays mixed, even if the owl
+  could stop them all. If every move gives up, they plan as on any other night.
 - The owl's certain win is one move, with odds of 100%. It's a `pass` if the lemmings would lose anyway.
-- The computer doesn't dig for a certain win or a safe move, and may miss a stretch that would give one.
+- The computer doesn't dig for a certain win, for safety or to avoid giving up, and may miss a stretch
+  that would do it.
 - Its lemmings keep to safe moves only on a lean night. On any other they may risk the twelfth catch, and
   where no move is safe they may pass up a certain meal.
 - A field has three patches each of moss (4 food a load), sedge (5) and berries (7), the richer ones

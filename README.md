@@ -102,8 +102,12 @@ your foragers go, by leaving too little food in reach on a lean night or the las
 A night is *lean* when the store holds less than its meal, and routes are *safe* if you can't win that
 night wherever you pounce, by hunger, a twelfth catch or the thaw. So on night 12, only a certain win is
 safe. On a lean night that has safe routes but no certain win, the lemmings build their plan in the usual
-way, but each reply is the best of the safe ones (src/teams.stet). They don't dig for safety or for a
-certain win.
+way, but each reply is the best of the safe ones (src/teams.stet).
+
+A night brings 21 food at most, so a move *gives up* if, even with all its foragers home, the lemmings
+would need more than 21 for each night that's left. On night 12, that's any move short of 70. If they
+needn't give up, each reply is the best of those that don't, though safety on a lean night comes first.
+They don't dig for any of this.
 
 The lemmings grow more careful as they get ahead of 7 food a night, the pace that reaches 70 by the thaw.
 Smaller meals don't change that pace, so they hurry just as much.
@@ -143,6 +147,8 @@ Fair play:
   reach 70 food wherever you pounced, every move in their plan does, and they win that night.
 - They never pass up safety on a lean night. If, after their dig, any legal routes are safe, every
   move in their plan is, and you don't win that night.
+- They never give up when they needn't. If, after their dig, any legal routes don't give up, no move in
+  their plan does. The one exception is a lean night that has safe routes, all of which give up.
 - The computer's owl never passes up a certain win. If, after your dig, any legal pounces would win that
   night whatever routes you sent, or if you sent none, every move in its plan does.
 
@@ -150,8 +156,9 @@ The coach:
 - A hint is made from just the game that you can see, the seed and the number of the night, and never
   from the computer's move. Asking for one changes nothing.
 - Every move that's chosen for a hint, or as the best at dawn, is legal for its night.
-- After your dig, hinted routes never pass up a certain win, nor safety on a lean night. A hinted dig
-  is only proved to be legal, and may miss a stretch that would give you either.
+- After your dig, hinted routes never pass up a certain win, nor safety on a lean night, and give up
+  only when the computer's lemmings may. A hinted dig is only proved to be legal, and may miss a stretch
+  that would do better.
 - Hinted pounces never pass up a certain win, and the coach finds them to be one exactly when they are.
 - The coach finds its routes to be a certain win exactly when they are. Failing that, on a lean night,
   it finds them safe exactly when they are.
@@ -176,10 +183,10 @@ The rest is only tested:
   that a `send` stands after a hint. That a hint's random numbers are unrelated to the computer's.
 - That a move is drawn as often as its odds say.
 - How a field is laid out, and where the computer digs.
-- How good the computer's moves and the hints are, beyond certain wins and safety on a lean night. On
-  night 12, a hint may bring too little to reach 70, even when other routes could (see REVIEWS.md).
-- That the search for the best safe reply finds it, and doesn't crash, and that a safe plan is varied
-  and learns your habits.
+- How good the computer's moves and the hints are, beyond certain wins, safety on a lean night and not
+  giving up.
+- That the searches for the best reply that's safe, or that doesn't give up, find it and don't crash.
+  That such plans are varied, and that a safe plan learns your habits.
 
 test/play.py plays whole games against the built program. It follows the tunnels, collapses, loads
 and habits from the first map and the moves alone, and checks every later map, each night's results

@@ -6,6 +6,7 @@ import ./field { Field }
 import ./game { Game }
 import ./grid { Crossing }
 import ./moves { Route }
+import ./reckoning
 import ./strategy { Planner, Stakes }
 
 part proofs/computer
@@ -72,8 +73,9 @@ fn safe_haul(state: Game) -> Int? {
   }
 
   claim every routes: List<Route> {
-    if result is none and state.store < state.meals_due() and state.is_safe(routes) {
+    if state.store < state.meals_due() and state.is_safe(routes) {
       state.is_certain_win(routes)
+        or (result is some(food) and moves.are_sure_to_deliver(state.field, routes, food))
     }
   } by {
     a_safe_move_is_sure(state, routes)
@@ -83,6 +85,28 @@ fn safe_haul(state: Game) -> Int? {
   shortfall = state.meals_due() - state.store
   if shortfall <= 0 or state.catches() + moves.max_pounces >= game.catches_to_win { return none }
   if endgame.sure_routes(state.field, shortfall) is none { none } else { shortfall }
+}
+
+// What tonight's loads have to add up to, for the lemmings not to give up. It's 0 if staying home
+// would do, or if they have to give up anyway, as they may to be sure of `sure_food`.
+fn least_load(state: Game, sure_food: Int?) -> Int {
+  claim every routes: List<Route>, others: List<Route> {
+    if moves.full_haul(state.field, routes) >= result and state.gives_up(routes) {
+      state.gives_up(others) or not match sure_food {
+        some(food) => moves.are_sure_to_deliver(state.field, others, food)
+        none => moves.are_legal_routes(state.field, others)
+      }
+    }
+  }
+
+  needed = state.food_to_keep_hope()
+  if needed <= 0 { return 0 }
+  is_in_reach = match sure_food {
+    some(food) => endgame.can_safely_carry(state.field, food, needed)
+    none => moves.outcome(state.field, reckoning.best_reply(state.field, []), []).food >= needed
+  }
+
+  if is_in_reach { needed } else { 0 }
 }
 
 pub fn choose_routes(state: Game, edit rng: Rng) -> Choice<List<Route>> {
@@ -96,8 +120,9 @@ pub fn choose_routes(state: Game, edit rng: Rng) -> Choice<List<Route>> {
     return draw([routes], edit rng)
   }
 
-  var planner =
-    Planner.new(state.field, Stakes { ..stakes(state), sure_food: safe_haul(state) }, edit rng)
+  sure_food = safe_haul(state)
+  tonight = Stakes { ..stakes(state), sure_food, least_load: least_load(state, sure_food) }
+  var planner = Planner.new(state.field, tonight, edit rng)
   var plan = planner.plan(planning_rounds).routes
   for night in state.nights { planner.expect_pounces(night.pounces, rounds_per_past_night) }
 

@@ -1,6 +1,6 @@
 // Finds moves that settle tonight whatever the other side does: routes that bring home enough food,
 // and pounces that win.
-import ./field { Field }
+import ./field { Field, Food }
 import ./game { Game }
 import ./grid { Crossing }
 import ./moves { Route }
@@ -11,54 +11,90 @@ part proofs/endgame
 
 // Every route has a crossing that the owl can strike, so its two pounces can stop any two of the
 // three foragers. The food is therefore certain just when each of the three loads would be enough
-// by itself, and no pounce could catch two foragers.
-pub fn sure_routes(field: Field, food_needed: Int) -> List<Route>? {
+// by itself, and no pounce could catch two foragers. `loads` can ask more of each forager in turn.
+pub fn sure_routes(field: Field, food_needed: Int, loads: [Int; 3] = [0; 3]) -> List<Route>? {
   require food_needed >= 1
   claim match result {
-    some(routes) => moves.are_sure_to_deliver(field, routes, food_needed)
-    none => every routes: List<Route> { not moves.are_sure_to_deliver(field, routes, food_needed) }
+    some(routes) =>
+      moves.are_sure_to_deliver(field, routes, food_needed) and fetch(field, routes, loads)
+    none => every routes: List<Route> {
+      not (moves.are_sure_to_deliver(field, routes, food_needed) and fetch(field, routes, loads))
+    }
   }
 
   trails = trails_to_food(field, food_needed)
-  (a, b, c) = three_separate(trails) else {
-    proof no_other_routes_deliver(field, trails, food_needed)
+  firsts = fetching(field, trails, loads[0])
+  seconds = fetching(field, trails, loads[1])
+  thirds = fetching(field, trails, loads[2])
+  (a, b, c) = three_separate(firsts, seconds, thirds) else {
+    proof no_other_routes_deliver(field, firsts, seconds, thirds, food_needed, loads)
     return none
   }
 
+  prove trails.has(a) and trails.has(b) and trails.has(c)
   proof separate_trails_deliver(field, a, b, c, food_needed)
   [a.route, b.route, c.route]
+}
+
+// Whether any routes that are sure of this much food have loads that add up to `least_load`.
+pub fn can_safely_carry(field: Field, food_needed: Int, least_load: Int) -> Bool {
+  require food_needed >= 1
+  claim result == any routes: List<Route> {
+    moves.are_sure_to_deliver(field, routes, food_needed)
+      and moves.full_haul(field, routes) >= least_load
+  }
+
+  prove every routes: List<Route> {
+    if moves.are_sure_to_deliver(field, routes, food_needed) { are_three_loads(field, routes) }
+  } by {
+    three_loads(field, routes, food_needed)
+  }
+
+  Food.all.any(first => Food.all.any(second => {
+    loads = [first.load, second.load, least_load - first.load - second.load]
+    sure_routes(field, food_needed, loads) is not none
+  }))
 }
 
 // The sensible trails whose load is at least this much food.
 pub fn trails_to_food(field: Field, food: Int) -> List<Trail> {
   claim every trail in result { trail.fetches(field, food) }
 
-  routing.sensible_trails(field)
-    .filter(trail => field.patches[moves.destination(trail.route)].food.load >= food)
+  fetching(field, routing.sensible_trails(field), food)
+}
+
+fn fetching(field: Field, trails: [Trail], food: Int) -> List<Trail> {
+  claim every trail in result {
+    trails.has(trail) and moves.load_of(field, trail.route) >= food
+  }
+
+  trails.filter(trail => field.patches[moves.destination(trail.route)].food.load >= food)
 }
 
 pub fn are_separate(a: Trail, b: Trail) -> Bool {
   not a.exposed.meets(b.exposed) and moves.destination(a.route) != moves.destination(b.route)
 }
 
-spec fn are_three_separate(trails: [Trail], a: Trail, b: Trail, c: Trail) -> Bool {
-  trails.has(a)
-    and trails.has(b)
-    and trails.has(c)
-    and are_separate(a, b)
-    and are_separate(a, c)
-    and are_separate(b, c)
+spec fn are_three_separate(a: Trail, b: Trail, c: Trail) -> Bool {
+  are_separate(a, b) and are_separate(a, c) and are_separate(b, c)
 }
 
-fn three_separate(trails: [Trail]) -> (Trail, Trail, Trail)? {
+// Takes one trail from each list.
+fn three_separate(firsts: [Trail], seconds: [Trail], thirds: [Trail]) -> (Trail, Trail, Trail)? {
   claim match result {
-    some((a, b, c)) => are_three_separate(trails, a, b, c)
-    none => every a: Trail, b: Trail, c: Trail { not are_three_separate(trails, a, b, c) }
+    some((a, b, c)) =>
+      firsts.has(a) and seconds.has(b) and thirds.has(c) and are_three_separate(a, b, c)
+    none => every a in firsts {
+      every b in seconds {
+        every c in thirds { not are_three_separate(a, b, c) }
+      }
+    }
   }
 
-  for first in trails {
-    others = trails.filter(trail => are_separate(first, trail))
-    for second in others {
+  for first in firsts {
+    others = thirds.filter(trail => are_separate(first, trail))
+    for second in seconds {
+      if not are_separate(first, second) { continue }
       third = others.first_where(trail => are_separate(second, trail)) else continue
       return (first, second, third)
     }

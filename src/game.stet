@@ -1,5 +1,5 @@
 // The referee. Every move goes through here, whether a player or the computer chose it.
-import ./field { Field }
+import ./field { Field, Food }
 import ./grid { Crossing }
 import ./moves { Route, Trip }
 
@@ -165,6 +165,12 @@ pub spec fn Game.passes_up_safety(self, routes: [Route]) -> Bool {
   @store < appetite_on(@nights.size + 1, @meal)
     and not @is_safe(routes)
     and any others: List<Route> { @is_safe(others) }
+}
+
+// Routes that would bring less than this, with every forager home, put the goal out of reach.
+pub fn Game.food_to_keep_hope(self) -> Int {
+  best_night = moves.max_foragers * Food.berries.load
+  winter_food - @deliveries() - best_night * max(winter_nights - @tonight(), 0)
 }
 
 // Even with all these foragers home, the lemmings would need more than 21 for each night left.

@@ -653,5 +653,8 @@ test "the computer's lemmings don't stay home when they'd need more than a night
     )
     delivered = lines_with(played, "Store: ").map(line => line.words().get(1)?.to_int() else 0)
     expect delivered[9] == 46 and delivered[10] >= 50
+
+    odds = lines_with(played, "odds were")[10]
+    expect odds.count("100%") < odds.count("%")
   })
 }

@@ -12,10 +12,13 @@ import ./teams { Forager }
 
 part proofs/strategy
 
+const rounds_per_guess = 10
+
 // The lemmings score the food that they bring home, less `life_cost` for each forager that's
 // caught. The owl wants that score low. With `sure_food`, the lemmings make only moves that bring
-// that much home wherever it pounces, and there has to be such a move.
-pub data Stakes { food_needed: Int, life_cost: Int, sure_food: Int? = none }
+// that much home wherever it pounces. The loads of every move add up to `least_load` or more. There
+// has to be a move that meets both.
+pub data Stakes { food_needed: Int, life_cost: Int, sure_food: Int? = none, least_load: Int = 0 }
 
 // A load that wins the game is worth the whole winter's food, however little of it is needed.
 fn Stakes.gain(self, food: Food) -> Int {
@@ -27,7 +30,7 @@ fn Stakes.gain(self, food: Food) -> Int {
 data Errand { trail: Frozen<Trail>, exposed: Footprint, hits: Int = 0 }
 
 // All the ways to one patch.
-data Target { site: Crossing, gain: Int, errands: List<Errand> }
+data Target { site: Crossing, load: Int, gain: Int, errands: List<Errand> }
 
 // A move for the owl. `spoils` is what it would cost the lemmings over their moves so far.
 data Ambush { pounces: List<Crossing>, covered: Footprint, spoils: Int = 0 }
@@ -45,14 +48,18 @@ pub type Planner {
   claim every target in @targets {
     every errand in target.errands { moves.destination(errand.trail.route) == target.site }
   }
+  claim every target in @targets {
+    every errand in target.errands { moves.load_of(@field, errand.trail.route) == target.load }
+  }
   claim every i, target in @targets {
     every j in 0..i { @targets[j].site != target.site }
   }
   claim every ambush in @ambushes { moves.are_legal_pounces(@field, ambush.pounces) }
 
-// The routes are legal, and sure of as much food as the stakes ask for.
+// The routes are legal, and have the loads and the sure food that the stakes ask for.
 pub spec fn Planner.allows(self, routes: [Route]) -> Bool {
   moves.are_legal_routes(@field, routes)
+    and moves.full_haul(@field, routes) >= @stakes.least_load
     and if @stakes.sure_food is some(food) { moves.are_sure_to_deliver(@field, routes, food) }
 }
 
@@ -70,6 +77,10 @@ pub fn Planner.new(field: Field, stakes: Stakes, edit rng: Rng) -> Planner {
     }
   }
 
+  claim every routes: List<Route> {
+    if result.allows(routes) { moves.full_haul(field, routes) >= stakes.least_load }
+  }
+
   var planner = Planner.unshuffled(field, stakes)
   planner.shuffle(edit rng)
   planner
@@ -82,7 +93,7 @@ pub fn Planner.unshuffled(field: Field, stakes: Stakes) -> Planner {
     errands = trails
       .filter(trail => moves.destination(trail.route) == site)
       .map(trail => Errand { trail: Frozen.of(trail), exposed: trail.exposed })
-    targets.push(Target { site, gain: stakes.gain(patch.food), errands })
+    targets.push(Target { site, load: patch.food.load, gain: stakes.gain(patch.food), errands })
   }
 
   worth_watching = grid.crossings().filter(crossing => {
@@ -161,7 +172,7 @@ pub fn Planner.best_pounces(self) -> List<Crossing> {
 // The forager's score is summed over the owl's moves so far.
 fn Planner.forager(self, target: Target, errand: Errand) -> Forager {
   score = target.gain * (@owl_moves - errand.hits) - @stakes.life_cost * errand.hits
-  Forager { trail: errand.trail, gain: target.gain, score }
+  Forager { trail: errand.trail, load: target.load, gain: target.gain, score }
 }
 
 fn Planner.best_foragers(self) -> List<Forager> {
@@ -174,17 +185,20 @@ fn Planner.best_foragers(self) -> List<Forager> {
 // patches.
 fn Planner.best_free_foragers(self) -> List<Forager> {
   claim moves.are_legal_routes(@field, routes_of(result))
+  claim moves.full_haul(@field, routes_of(result)) >= @stakes.least_load
 
-  var foragers = @targets.filter_map(target => {
-    safest = @forager(target, try target.errands.min_by(errand => errand.hits))
-    if safest.score < 0 { none } else { safest }
+  foragers = @targets.filter_map(target => {
+    @forager(target, try target.errands.min_by(errand => errand.hits))
   })
 
-  prove have_their_own_patches(foragers)
-  foragers.sort_by(forager => -forager.score)
-  prove have_their_own_patches(foragers)
-  foragers.truncate(moves.max_foragers)
-  foragers
+  prove teams.have_their_own_patches(foragers)
+  prove every forager in foragers { forager.load == moves.load_of(@field, forager.trail.route) }
+  team = teams.best_free(foragers, @stakes.least_load) else {
+    panic("the stakes ask only for loads that are in reach")
+  }
+
+  prove every forager in team { forager.load == moves.load_of(@field, forager.trail.route) }
+  team
 }
 
 // Every errand's load is enough, so any three that are separate are sure to deliver.
@@ -192,7 +206,8 @@ fn Planner.best_separate_foragers(self) -> List<Forager> {
   claim @allows(routes_of(result))
 
   by_patch = @targets.map(target => target.errands.map(errand => @forager(target, errand)))
-  team = teams.best_separate(by_patch) else panic("the stakes ask only for food that can be sure")
+  team = teams.best_separate(by_patch, @stakes.least_load)
+    else panic("the stakes ask only for food that can be sure")
   proof endgame.separate_trails_deliver(
     @field,
     team[0].trail,
@@ -222,14 +237,23 @@ pub fn Planner.plan(edit self, rounds: Int) -> Plans {
   if @stakes.sure_food is not none { @expect_pounces([], 1) }
 
   var plans = Plans {}
-  for _ in 0..rounds {
+  for round in 0..rounds {
     pounces = @best_pounces()
     @expect_pounces(pounces, 1)
     plans.pounces.push(pounces)
 
     foragers = @best_foragers()
     for forager in foragers { @expect_route(forager.trail.route, forager.gain, 1) }
-    plans.routes.push(routes_of(foragers))
+    routes = routes_of(foragers)
+
+    // Foragers who have to go out may face pounces that stop them all. Every way would then tie,
+    // and the plan would keep to one. So now and then they expect a guess along their latest
+    // routes.
+    if @stakes.least_load > 0 and round % rounds_per_guess == 0 {
+      @expect_pounces(routes.map(route => route[round / rounds_per_guess % route.size]), 1)
+    }
+
+    plans.routes.push(routes)
   }
 
   plans.score = F64(@best_foragers().sum(forager => forager.score)) / F64(@owl_moves)

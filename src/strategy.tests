@@ -162,3 +162,48 @@ fn is_sure_of(food: Int, field: Field, routes: [Route]) -> Bool {
     routes.sum(route => moves.walk(field, route, [first, second]).delivery()) >= food
   }))
 }
+
+test "with a load to make up, the reply is the best of the moves that carry it" (
+  ambushes: List<[Crossing; 2]>,
+) {
+  var field = Field.new(Map.of_pairs([
+    (at("e1"), Patch { food: :moss }),
+    (at("e5"), Patch { food: :moss }),
+    (at("a3"), Patch { food: :sedge }),
+    (at("i1"), Patch { food: :berries }),
+    (at("i5"), Patch { food: :berries }),
+  ]))
+  for way in ["e1 e5", "a3 i3", "i1 i5"] { field.dig(line(way)) }
+
+  var teams: List<List<Route>> = [[]]
+  for route in helpers.ways_to_food(field) {
+    teams += teams.filter(team => team.size < 3).map(team => team + [route])
+  }
+
+  // Each aim is moved to the nearest crossing that the owl can strike.
+  open = moves.exposed_crossings(field, helpers.ways_to_food(field))
+  expected = ambushes.map(aims => {
+    aims.filter_map(aim => open.min_by(crossing => crossing.distance(aim)))
+  })
+
+  for least_load in 0..=19 {
+    var planner = planner_for(field, Stakes { ..stakes, least_load })
+    for pounces in expected { planner.expect_pounces(pounces, 1) }
+
+    reply = planner.best_routes()
+    scores = teams
+      .filter(team => score_of(field, team, []) >= least_load)
+      .map(team => expected.sum(pounces => score_of(field, team, pounces)))
+    expect score_of(field, reply, []) >= least_load
+    expect scores.max() == expected.sum(pounces => score_of(field, reply, pounces))
+  }
+}
+
+test "a forager who has to go out varies its way, even if one pounce would cover them all" {
+  var field = Field.new(Map.of_pairs([(at("a1"), Patch { food: :berries })]))
+  for way in ["e3 a3 a1", "c3 c1 a1"] { field.dig(line(way)) }
+
+  plans = plans_for(field, Stakes { ..stakes, least_load: 1 })
+  expect plans.routes.all(routes => routes.size == 1)
+  expect 400 <= plans.routes.count(routes => routes[0].has(at("a3"))) <= 600
+}

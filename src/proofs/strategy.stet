@@ -8,9 +8,3 @@ proof fn what_is_exposed_can_be_struck(field: Field, trail: Trail, crossing: Cro
 
   if trail.route.find(crossing) is some(at) { prove field.is_open(trail.route[at - 1], crossing) }
 }
-
-spec fn have_their_own_patches(foragers: [Forager]) -> Bool {
-  every i, forager in foragers {
-    every j in 0..i { foragers[j].trail.route.last() != forager.trail.route.last() }
-  }
-}
