@@ -658,3 +658,39 @@ test "the computer's lemmings don't stay home when they'd need more than a night
     expect odds.count("100%") < odds.count("%")
   })
 }
+
+// Types back every hint for the lemmings, and returns each night's hint for their routes.
+fn hinted_routes(seed: Int, nights: Int) -> List<List<Text>> {
+  var typed = "", hints = List<List<Text>>()
+  for _ in 0..nights {
+    dig = last_hint(played_with("lemmings --seed {seed}", "{typed}hint"))[0]
+    hint = last_hint(played_with("lemmings --seed {seed}", "{typed}{dig}; hint"))
+    typed += "{dig}; {hint[0]};{if hint[0] == "pass" { "" } else { "go;" }}"
+    hints.push(hint)
+  }
+
+  hints
+}
+
+test "a hint warns of the twelfth catch on just the nights when it could lose the game"
+    with scenarios {
+  with_game(() => {
+    hints = hinted_routes(14, 9)
+    expect hints[5..].map(hint => hint[0]) == [
+      "send e3-f3-f2-f1, e3-f3-g3-h3-h2-h1, e3-f3-g3-h3-i3-i4",
+      "send e3-f3-f2-f1, e3-f3-f4-g4-h4-i4, e3-f3-g3-h3-h2-h1",
+      "send e3-f3-f2-f1",
+      "send e3-f3-f2-f1, e3-f3-g3-h3-i3-i4, e3-d3-d2-d1-c1",
+    ]
+    for i, hint in hints {
+      is_warned = hint.last() == "Careful: the owl could win tonight with its twelfth catch."
+      expect is_warned == (i + 1 is 6 | 9)
+    }
+  })
+}
+
+test "a certain win has no warning, though the owl may reach 12 catches" with scenarios {
+  with_game(() => {
+    expect hinted_routes(4, 10)[9][2..] == ["That wins wherever the owl pounces."]
+  })
+}
