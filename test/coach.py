@@ -5,10 +5,12 @@ import re
 import signal
 import subprocess
 from concurrent.futures import ThreadPoolExecutor
+from itertools import combinations_with_replacement
 
 PROGRAM = os.environ["PROGRAM"]
 SEEDS = 400
 SEEDS_REPLAYED = 8
+WARNING = "Careful: the owl could win tonight with its twelfth catch."
 
 
 def follow_hints(side, seed, meal):
@@ -70,6 +72,23 @@ def check_best_move(side, seed, meal, nights, dawn):
     assert f"could expect {food} food and {catches} catches.\n{title}: yours.\n" in replayed, command
 
 
+def check_warnings(text):
+    """Hinted routes end with the warning just when some pounces would win by the twelfth catch."""
+    food = catches = 0
+    for night in text.split("══ Night")[1:]:
+        in_reach, _, hint = night.split("Food in reach:")[1].partition("Hint: ")
+        loads = {site: int(load) for site, load in re.findall(r"(\w\d) \((\d)\)", in_reach)}
+        lines = hint.split("\n> ")[0].split("\n")
+        routes = [route.split("-") for route in re.findall(r"e3[-\w]+", lines[0])]
+        exposed = set().union(*routes).difference(loads, ["d3", "e3", "f3"])
+        is_risky = False
+        for pounces in combinations_with_replacement(exposed, 2):
+            home = [loads[route[-1]] for route in routes if set(route).isdisjoint(pounces)]
+            is_risky |= catches + len(routes) - len(home) >= 12 and food + sum(home) < 70
+        assert (lines[-1] == WARNING) == is_risky == (WARNING in night), night
+        food, catches = map(int, re.search(r"lemmings (\d+) of 70 food, owl (\d+)", night).groups())
+
+
 def wins_by_hints(side, seed, meal=7):
     try:
         text, nights = follow_hints(side, seed, meal)
@@ -80,6 +99,8 @@ def wins_by_hints(side, seed, meal=7):
         for night in text.split("══ Night"):
             assert "That wins" not in night or "You win!" in night, night
             assert "That's safe" not in night or "You lose." not in night, night
+        if side == "lemmings":
+            check_warnings(text)
         check_winter(text)
     except AssertionError as error:
         raise AssertionError(f"{side} --seed {seed} --meal {meal}") from error
