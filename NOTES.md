@@ -73,6 +73,8 @@ food would win with `--meal 1`.
 - A refused command costs no turn. A refused line whose first word is `send` also drops the plan before
   it, whether it was illegal or mistyped. Any other refused line leaves that plan standing.
 - `hint` leaves a planned `send` standing. Hinted routes and pounces come with odds even for a `pass`.
+- The warning of the twelfth catch is about the hinted routes alone, and not the rest of their plan. It
+  doesn't change which routes are hinted, and there's none for hunger or the thaw.
 - Every dawn has a reckoning, even if I passed. Moves are compared before rounding, but the best is
   called "yours" if both of its figures print as mine do. Quitting prints no line about the winter.
 - The end of the input quits the game. The exit code is 0 whoever wins.

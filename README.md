@@ -76,7 +76,10 @@ they come with its odds. Here's the same night, with `dig d3 a3 a2` between two 
 
 A hint says when its routes win wherever the owl pounces, or else are safe on a lean night (see below),
 and when its pounces win wherever the foragers go. It depends only on the seed and the moves played, so
-asking again repeats it.
+asking again repeats it. Hinted routes may be worth a risk, and if some pounces against them would win
+by the twelfth catch, the hint ends with:
+
+    Careful: the owl could win tonight with its twelfth catch.
 
 Dawn tells a bad move from bad luck. What a move can *expect* is its food and catches, averaged over the
 computer's whole plan, on the field as it was when you chose. Had you sent just one forager, to a2:
@@ -162,6 +165,8 @@ The coach:
 - Hinted pounces never pass up a certain win, and the coach finds them to be one exactly when they are.
 - The coach finds its routes to be a certain win exactly when they are. Failing that, on a lean night,
   it finds them safe exactly when they are.
+- It finds a risk of the twelfth catch exactly when some legal pounces against its routes would bring
+  the owl to 12 catches or more, and leave the lemmings short of 70.
 - The figures at dawn are for your move and the best one, against the plan that the computer drew from,
   on the field that you chose on. They average what the referee would record, to the nearest tenth,
   with halves rounded up.
@@ -193,4 +198,5 @@ and habits from the first map and the moves alone, and checks every later map, e
 and which moves are refused. It does that with every meal.
 
 test/coach.py types back every hint in 400 games on each side, and wins 238 as the lemmings and 187 as
-the owl. It also replays some nights with the move that dawn named.
+the owl. It checks each hinted route for the warning, and replays some nights with the move that dawn
+named.

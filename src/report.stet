@@ -131,6 +131,10 @@ table promise_of(assurance: Assurance) -> Str {
 pub fn routes_hint(state: Game, hint: Choice<List<Route>>) -> Text {
   walked = hint.plan.map(routes => moves.exposed_crossings(state.field, routes))
   text = drawn_hint(send_command(hint.move), walked)
+  if endgame.risks_the_last_catch(state, hint.move) {
+    return "{text}\nCareful: the owl could win tonight with its twelfth catch."
+  }
+
   assurance = computer.assurance(state) else return text
   "{text}\n{promise_of(assurance)}"
 }
