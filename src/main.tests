@@ -694,3 +694,23 @@ test "a certain win has no warning, though the owl may reach 12 catches" with sc
     expect hinted_routes(4, 10)[9][2..] == ["That wins wherever the owl pounces."]
   })
 }
+
+test "a slip at Ready? drops the plan, so go sends nobody" with scenarios {
+  with_game(() => {
+    slip = each("sned e5", "send,e5", "dig a1 a2")
+    played = played_with("lemmings --seed 1", "pass; send d1; {slip}; go")
+    (_, some(rest)) = played.cut_text("> Ready?") else panic("the plan was made")
+    expect rest.lines()[2..4].map(line => "{line.cut_text(" (").0}")
+      == ["> Where will you forage?", "Plan your routes with send first."]
+    expect not played.contains("Dawn")
+  })
+}
+
+test "a blank line, map, help or hint at Ready? leaves the plan standing" with scenarios {
+  with_game(() => {
+    played =
+      played_with("lemmings --seed 1", "pass; send d1; {each("", "map", "help", "hint")}; go")
+    (_, some(dawn)) = played.cut_text("Dawn") else panic("the night was played")
+    expect lines_with(dawn, "  e3-").map(line => "{line.last_bytes(2)}") == ["d1"]
+  })
+}
