@@ -144,11 +144,20 @@ fn plan_routes(state: Game, plan: Str) -> List<Route> {
   routes
 }
 
+// Every line that was typed after the latest plan is one that leaves a plan standing.
+spec fn is_plan_standing() -> Bool {
+  after read_line returned line {
+    plan_routes called
+      or (commands.parse(line) returns typed and typed is :hint | :map | :help | :go)
+  }
+}
+
 // The program fills in the way between a player's stops, so it shows the routes before they go.
 pub fn ask_routes(state: Game, dice: Dice) -> List<Route> {
   claim if succeeds { moves.are_legal_routes(state.field, result) }
 
-  // Each `send` is planned, and `go` sends the latest plan, unless that was refused.
+  // Each `send` is planned, and `go` sends the latest plan, unless that or a later line was
+  // refused.
   claim before plan_routes(_, plan) { last ask returned :send(typed) and typed == plan }
   claim before read_line {
     after read_line returned line { not commands.is_send(line) or plan_routes called }
@@ -156,7 +165,7 @@ pub fn ask_routes(state: Game, dice: Dice) -> List<Route> {
 
   claim if succeeds {
     last ask returned typed and match typed {
-      :go => last plan_routes returned routes and result == routes
+      :go => last plan_routes returned routes and result == routes and is_plan_standing()
       :pass => result.is_empty()
       else => false
     }

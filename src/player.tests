@@ -18,23 +18,36 @@ table Line    | text: Str             | plan: Str {
   typo        | "Send a33"            | "dropped"
   end_comma   | "send a3,"            | "dropped"
   no_stops    | "send"                | "dropped"
+  unknown     | "og"                  | "dropped"
+  extra_word  | "hint e1"             | "dropped"
+  late_dig    | "dig e3 e5"           | "dropped"
+  bad_dig     | "dig z9"              | "dropped"
+  pounce      | "pounce e2"           | "dropped"
   blank       | ""                    | "kept"
   map         | "map"                 | "kept"
+  help        | "help"                | "kept"
   hint        | "hint"                | "kept"
-  unknown     | "og"                  | "kept"
-  late_dig    | "dig e3 e5"           | "kept"
-  bad_dig     | "dig z9"              | "kept"
 }
 
-test "go sends the routes of the latest send, and nothing if that was refused" (lines: List<Line>)
+fn expect_latest_plan(lines: [Line]) {
+  played = run_command("", input: lines.map(line => "{line.text}\n").join("") + "go").stdout
+  latest = lines.last_where(line => line.plan != "kept")?.plan else "dropped"
+  if latest == "dropped" {
+    expect played.contains("with send first") and not played.contains("Sent to")
+  } else {
+    expect played.ends_with("Sent to {latest}\n")
+  }
+}
+
+test "go sends the routes of the latest send, unless a line was refused" (lines: List<Line>)
     with scenarios {
+  scenarios.run(forage, autostart: false, () => expect_latest_plan(lines))
+}
+
+test "that holds for every two lines that could follow a plan" with scenarios {
   scenarios.run(forage, autostart: false, () => {
-    played = run_command("", input: lines.map(line => "{line.text}\n").join("") + "go").stdout
-    latest = lines.last_where(line => line.plan != "kept")?.plan else "dropped"
-    if latest == "dropped" {
-      expect played.contains("with send first") and not played.contains("Sent to")
-    } else {
-      expect played.ends_with("Sent to {latest}\n")
+    for first in Line.all {
+      for second in Line.all { expect_latest_plan([:one_patch, first, second]) }
     }
   })
 }
