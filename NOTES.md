@@ -32,6 +32,7 @@ food would win with `--meal 1`.
 16. Neither the computer's lemmings nor hinted routes give up when they needn't, except to be safe on a
     lean night. A move gives up if, with all its foragers home, they'd still need more than 21 for each
     night that's left. If some safe routes don't give up, every move in the plan is one of those.
+17. `go` never sends routes that were planned before a refused line.
 
 ## Other rules that a player would notice
 - A collapse lasts two nights, unless it's dug out sooner.
@@ -70,9 +71,9 @@ food would win with `--meal 1`.
 - A route never visits a crossing twice. To each stop in turn, it takes the shortest way that leaves a
   way through the rest, so it's refused only if there's none. A stop named twice running counts once.
 - The owl can strike only where there's a tunnel that hasn't already collapsed.
-- A refused command costs no turn. A refused line whose first word is `send` also drops the plan before
-  it, whether it was illegal or mistyped. Any other refused line leaves that plan standing.
-- `hint` leaves a planned `send` standing. Hinted routes and pounces come with odds even for a `pass`.
+- A refused command costs no turn. At `Ready?` it drops the plan, and the question is where to forage
+  again. A blank line, `hint`, `map` and `help` leave the plan standing.
+- Hinted routes and pounces come with odds even for a `pass`.
 - The warning of the twelfth catch is about the hinted routes alone, and not the rest of their plan. It
   doesn't change which routes are hinted, and there's none for hunger or the thaw.
 - Every dawn has a reckoning, even if I passed. Moves are compared before rounding, but the best is

@@ -142,8 +142,8 @@ Fair play:
 - Nothing that's printed before dawn is made from the move that it drew. The code that asks for your
   move is given just the game as it was before the draw, and the random numbers for your hints.
 - The dig, pounces or routes that are played for you are those of your command.
-- `go` sends the routes of the latest line whose first word is `send`. If that line was refused, there's
-  nothing to send. A slip in the word itself, such as `sned`, leaves your earlier routes standing.
+- `go` sends the routes of the latest line whose first word is `send`. If that line or any after it was
+  refused, such as `sned e5`, there's nothing to send.
 - The odds at dawn are worked out from the plan that the move was drawn from.
 - The habits count just the nights on which a side used each unsheltered crossing, most used first.
 - The computer's lemmings never pass up a certain win. If, after their dig, any legal routes would
@@ -185,7 +185,7 @@ The rest is only tested:
 - All that's printed, including the maps, the percentages in the odds and the words of the verdict,
   and that the seed is kept back until the end.
 - The coach's words, that its commands mean just its moves when typed back, the winter's totals, and
-  that a `send` stands after a hint. That a hint's random numbers are unrelated to the computer's.
+  that a `send` stands after a blank line, `hint`, `map` or `help`. That a hint's random numbers are unrelated to the computer's.
 - That a move is drawn as often as its odds say.
 - How a field is laid out, and where the computer digs.
 - How good the computer's moves and the hints are, beyond certain wins, safety on a lean night and not

@@ -3,7 +3,7 @@ import ./grid { Crossing }
 
 pub type Command =
   | dig(corners: List<Crossing>)
-  | send(plan: Text)  // It's left for `parse_plan`, since even a mistyped plan drops the last one.
+  | send(plan: Text)  // It's left for `parse_plan`, since it's read only when it's time to forage.
   | go
   | pounce(List<Crossing>)
   | pass

@@ -40,16 +40,20 @@ pub fn ask_side() -> Side {
   }
 }
 
-// Returns the next command that's a move, and deals with the others here.
-fn ask(question: Str, state: Game, side: Side) -> Command {
+// Returns the next command that's a move, and deals with the others here. Returns none if it
+// refuses a line.
+fn ask(question: Str, state: Game, side: Side) -> Command? {
   claim if succeeds {
-    last read_line returned line and commands.parse(line) returns typed and typed == result
+    last read_line returned line and match result {
+      some(command) => commands.parse(line) returns typed and typed == command
+      none => not (commands.parse(line) returns _)
+    }
   }
 
-  // No move is passed over.
+  // No move or slip is passed over.
   claim before read_line {
     every read_line returned skipped {
-      if commands.parse(skipped) returns typed { typed is :help | :map }
+      commands.parse(skipped) returns typed and typed is :help | :map
     }
   }
 
@@ -58,7 +62,7 @@ fn ask(question: Str, state: Game, side: Side) -> Command {
     line = read_line()
     command = commands.parse(line) catch problem {
       Console.print("{problem}")
-      continue
+      return none
     }
 
     match command {
@@ -73,7 +77,7 @@ fn ask(question: Str, state: Game, side: Side) -> Command {
 pub fn ask_pounces(state: Game, dice: Dice) -> List<Crossing> {
   claim if succeeds { moves.are_legal_pounces(state.field, result) }
   claim if succeeds {
-    last ask returned typed and match typed {
+    last ask returned some(typed) and match typed {
       :pounce(pounces) => result == pounces
       :pass => result.is_empty()
       else => false
@@ -83,8 +87,8 @@ pub fn ask_pounces(state: Game, dice: Dice) -> List<Crossing> {
   // A legal move is never met with another question.
   claim before ask {
     every ask returned typed {
-      typed is not :pass
-        and not (typed is :pounce(pounces) and moves.are_legal_pounces(state.field, pounces))
+      typed is not some(:pass)
+        and not (typed is some(:pounce(pounces)) and moves.are_legal_pounces(state.field, pounces))
     }
   }
 
@@ -92,7 +96,9 @@ pub fn ask_pounces(state: Game, dice: Dice) -> List<Crossing> {
 
   Console.print("The lemmings have chosen their routes.")
   loop {
-    match ask("Where will you strike? (pounce CROSSING CROSSING, or pass)", state, :owl) {
+    command =
+      ask("Where will you strike? (pounce CROSSING CROSSING, or pass)", state, :owl) else continue
+    match command {
       :pounce(pounces) => {
         fault = moves.pounces_fault(state.field, pounces) else return pounces
         Console.print("{fault}")
@@ -107,7 +113,7 @@ pub fn ask_pounces(state: Game, dice: Dice) -> List<Crossing> {
 pub fn ask_stretch(state: Game, dice: Dice) -> List<Crossing>? {
   claim if succeeds and result is some(stretch) { state.field.is_legal_stretch(stretch) }
   claim if succeeds {
-    last ask returned typed and match typed {
+    last ask returned some(typed) and match typed {
       :dig(corners) => result == grid.line_through(corners)
       :pass => result is none
       else => false
@@ -117,7 +123,8 @@ pub fn ask_stretch(state: Game, dice: Dice) -> List<Crossing>? {
   claim before hints.stretch(seen, given) { identical(seen, state) and identical(given, dice) }
 
   loop {
-    match ask("Where will you dig? (dig FROM TO, or pass)", state, :lemmings) {
+    command = ask("Where will you dig? (dig FROM TO, or pass)", state, :lemmings) else continue
+    match command {
       :dig(corners) => {
         stretch = grid.line_through(corners)
         fault = state.field.stretch_fault(stretch) else return stretch
@@ -158,13 +165,13 @@ pub fn ask_routes(state: Game, dice: Dice) -> List<Route> {
 
   // Each `send` is planned, and `go` sends the latest plan, unless that or a later line was
   // refused.
-  claim before plan_routes(_, plan) { last ask returned :send(typed) and typed == plan }
+  claim before plan_routes(_, plan) { last ask returned some(:send(typed)) and typed == plan }
   claim before read_line {
     after read_line returned line { not commands.is_send(line) or plan_routes called }
   }
 
   claim if succeeds {
-    last ask returned typed and match typed {
+    last ask returned some(typed) and match typed {
       :go => last plan_routes returned routes and result == routes and is_plan_standing()
       :pass => result.is_empty()
       else => false
@@ -177,7 +184,9 @@ pub fn ask_routes(state: Game, dice: Dice) -> List<Route> {
   Console.print(report.food_in_reach(state))
   var planned: List<Route>? = none
   loop {
-    invariant if planned is some(routes) { last plan_routes returned latest and latest == routes }
+    invariant if planned is some(routes) {
+      last plan_routes returned latest and latest == routes and is_plan_standing()
+    }
 
     question = if planned is none {
       "Where will you forage? (send PATCH, PATCH, PATCH, or pass)"
@@ -185,9 +194,12 @@ pub fn ask_routes(state: Game, dice: Dice) -> List<Route> {
       "Ready? (go, or send again to change the routes)"
     }
 
-    match ask(question, state, :lemmings) {
+    // After a slip, `go` mustn't send routes that the player meant to replace. So every answer
+    // drops the plan, unless it puts it back.
+    standing = planned.take()
+    command = ask(question, state, :lemmings) else continue
+    match command {
       :send(plan) => {
-        planned = none  // After a slip, `go` mustn't send routes that the player meant to replace.
         routes = plan_routes(state, plan) catch problem {
           Console.print("{problem}")
           continue
@@ -197,11 +209,14 @@ pub fn ask_routes(state: Game, dice: Dice) -> List<Route> {
         planned = routes
       }
       :go => {
-        if planned is some(routes) { return routes }
+        if standing is some(routes) { return routes }
         Console.print("Plan your routes with send first.")
       }
       :pass => return []
-      :hint => Console.print(report.routes_hint(state, hints.routes(state, dice)))
+      :hint => {
+        Console.print(report.routes_hint(state, hints.routes(state, dice)))
+        planned = standing
+      }
       else => Console.print("It's time to forage, so send or pass.")
     }
   }
