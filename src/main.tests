@@ -714,3 +714,27 @@ test "a blank line, map, help or hint at Ready? leaves the plan standing" with s
     expect lines_with(dawn, "  e3-").map(line => "{line.last_bytes(2)}") == ["d1"]
   })
 }
+
+test "dawn names a best move only if one of its figures prints as better" with scenarios {
+  with_game(() => {
+    played = played_with(
+      "lemmings --seed 1 --meal 1",
+      """
+        dig d3 a3 a2; send a2, d1, e4 e5; go
+        pass; send d1, g4; go
+        pass; pass; pass; pass
+        """,
+    )
+    best = lines_with(played, "Most food: ")
+    expect played.contains("could expect 0.0 food and 2.0 catches.\n{best[1]}")
+    expect best[1] == "Most food: pass (0.0 food, 0.0 catches)."
+    expect best[3] == "Most food: yours."
+  })
+}
+
+test "pounces that print as many catches as the best, and less food, are called the best"
+    with scenarios {
+  with_game(() => {
+    expect as_owl(377, "f2 g3").contains("4.3 food and 1.7 catches.\nMost catches: yours.\n")
+  })
+}
