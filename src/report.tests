@@ -52,3 +52,14 @@ expect odds("Odds", [line("a1 g1")]).ends_with("e1 100%, f1 100%, …")
 expect verdict(:pups_hungry, :owl).ends_with("You win!")
 expect verdict(:store_filled, :owl).ends_with("You lose.")
 expect verdict(:thaw_came, :lemmings).ends_with("melt away.\nYou lose.")
+
+test "the best move is named just when a figure of it prints as better for the player's side" {
+  own = Outlook { food_tenths: 43, catch_tenths: 17 }
+  best = Outlook { food_tenths: each(42..=44), catch_tenths: each(16..=18) }
+
+  routes: List<Route> = [line("e3 e1")]
+  expect routes_reckoning(Reckoning { own, best, best_move: routes }).ends_with("yours.")
+    == not (best.food_tenths == 44 or best.catch_tenths == 16)
+  expect pounces_reckoning(Reckoning { own, best, best_move: places("e2") }).ends_with("yours.")
+    == not (best.food_tenths == 42 or best.catch_tenths == 18)
+}
