@@ -77,5 +77,6 @@ food would win with `--meal 1`.
 - The warning of the twelfth catch is about the hinted routes alone, and not the rest of their plan. It
   doesn't change which routes are hinted, and there's none for hunger or the thaw.
 - Every dawn has a reckoning, even if I passed. Moves are compared before rounding, but the best is
-  called "yours" if both of its figures print as mine do. Quitting prints no line about the winter.
+  called "yours" if neither of its figures prints as better for my side than mine does. Quitting prints
+  no line about the winter.
 - The end of the input quits the game. The exit code is 0 whoever wins.

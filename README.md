@@ -88,7 +88,8 @@ computer's whole plan, on the field as it was when you chose. Had you sent just 
     Most food: send e3-d3-c3-b3-a3-a2, e3-d3-d2-d1, e3-f3-f4-g4 (6.8 food, 1.5 catches).
 
 The owl is shown the move with the `Most catches`. That move is picked knowing the computer's plan,
-which a hint never does. Just before the verdict, the figures printed for your moves are added up:
+which a hint never does. It's called `yours` unless one of its figures prints as better for your side.
+Just before the verdict, the figures printed for your moves are added up:
 
     Over the winter, your moves could expect 70.9 food and 16.0 catches. It came to 74 and 13.
 

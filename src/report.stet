@@ -157,18 +157,27 @@ fn expectation(outlook: Outlook) -> Text {
   "could expect {figure(outlook.food_tenths)} food and {figure(outlook.catch_tenths)} catches"
 }
 
-fn comparison(own: Outlook, title: Str, command: Str, best: Outlook) -> Text {
+// Whether either of its figures prints as better for this side than the other's does.
+fn looks_better(outlook: Outlook, other: Outlook, side: Side) -> Bool {
+  match side {
+    :lemmings =>
+      outlook.food_tenths > other.food_tenths or outlook.catch_tenths < other.catch_tenths
+    :owl => outlook.catch_tenths > other.catch_tenths or outlook.food_tenths < other.food_tenths
+  }
+}
+
+fn comparison(side: Side, own: Outlook, title: Str, command: Str, best: Outlook) -> Text {
   figures = "{figure(best.food_tenths)} food, {figure(best.catch_tenths)} catches"
-  named = if best == own { "yours" } else { "{command} ({figures})" }
+  named = if looks_better(best, own, side) { "{command} ({figures})" } else { "yours" }
   "Against those odds, your move {expectation(own)}.\n{title}: {named}."
 }
 
 pub fn routes_reckoning(reckoned: Reckoning<List<Route>>) -> Text {
-  comparison(reckoned.own, "Most food", send_command(reckoned.best_move), reckoned.best)
+  comparison(:lemmings, reckoned.own, "Most food", send_command(reckoned.best_move), reckoned.best)
 }
 
 pub fn pounces_reckoning(reckoned: Reckoning<List<Crossing>>) -> Text {
-  comparison(reckoned.own, "Most catches", pounce_command(reckoned.best_move), reckoned.best)
+  comparison(:owl, reckoned.own, "Most catches", pounce_command(reckoned.best_move), reckoned.best)
 }
 
 // Takes the outlook for the player's move on each night.
