@@ -193,12 +193,7 @@ fn Planner.best_free_foragers(self) -> List<Forager> {
 
   prove teams.have_their_own_patches(foragers)
   prove every forager in foragers { forager.load == moves.load_of(@field, forager.trail.route) }
-  team = teams.best_free(foragers, @stakes.least_load) else {
-    panic("the stakes ask only for loads that are in reach")
-  }
-
-  prove every forager in team { forager.load == moves.load_of(@field, forager.trail.route) }
-  team
+  teams.best_free(foragers, @stakes.least_load) else panic("the stakes ask only for loads in reach")
 }
 
 // Every errand's load is enough, so any three that are separate are sure to deliver.

@@ -55,7 +55,6 @@ pub fn best_free(take foragers: List<Forager>, least_load: Int) -> List<Forager>
   }
 
   foragers.sort_by(forager => -forager.score)
-  prove have_their_own_patches(foragers)
   willing = min(foragers.count(forager => forager.score >= 0), moves.max_foragers)
   if load_of(foragers[..willing]) >= least_load {
     foragers.truncate(willing)
