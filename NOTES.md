@@ -1,10 +1,7 @@
 # Notes
 
 ## Open questions
-Who wins if night 12 ends with the pups fed, but neither goal reached? Meals of 7 add up to 70, so that
-couldn't happen before `--meal`, whose ticket doesn't say. For now the owl wins: the lemmings' goal
-stays at 70, and every game has a winner by the thaw (rule 7). If lasting the winter were enough, ten
-food would win with `--meal 1`.
+None.
 
 ## Rules that must always hold
 1. A forager is caught only where its route meets a pounce, and there it never gets away.
