@@ -51,8 +51,8 @@ None.
 - Where no win is certain, the computer takes more risk for a load that would win than for an ordinary
   one, and as the owl it guards such a load more. Its foragers may still stay home if the owl can
   stop them all, unless that would be giving up.
-- On a night when staying home would be giving up, the lemmings' plan stays mixed, even if the owl
-  could stop them all. If every move gives up, they plan as on any other night.
+- When staying home would be giving up, the lemmings still mix their good moves, even if the owl could
+  stop them all. A certain win is one move, though. If every move gives up, they plan as on other nights.
 - The owl's certain win is one move, with odds of 100%. It's a `pass` if the lemmings would lose anyway.
 - The computer doesn't dig for a certain win, for safety or to avoid giving up, and may miss a stretch
   that would do it.

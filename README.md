@@ -166,8 +166,8 @@ The coach:
 - Hinted pounces never pass up a certain win, and the coach finds them to be one exactly when they are.
 - The coach finds its routes to be a certain win exactly when they are. Failing that, on a lean night,
   it finds them safe exactly when they are.
-- It finds a risk of the twelfth catch exactly when some legal pounces against its routes would bring
-  the owl to 12 catches or more, and leave the lemmings short of 70.
+- The coach finds a risk of the twelfth catch exactly when some legal pounces against its routes would
+  bring the owl to 12 catches or more, and leave the lemmings short of 70.
 - The figures at dawn are for your move and the best one, against the plan that the computer drew from,
   on the field that you chose on. They average what the referee would record, to the nearest tenth,
   with halves rounded up.
@@ -186,7 +186,8 @@ The rest is only tested:
 - All that's printed, including the maps, the percentages in the odds and the words of the verdict,
   and that the seed is kept back until the end.
 - The coach's words, that its commands mean just its moves when typed back, the winter's totals, and
-  that a `send` stands after a blank line, `hint`, `map` or `help`. That a hint's random numbers are unrelated to the computer's.
+  that a `send` stands after a blank line, `hint`, `map` or `help`. That a hint's random numbers are
+  unrelated to the computer's.
 - That a move is drawn as often as its odds say.
 - How a field is laid out, and where the computer digs.
 - How good the computer's moves and the hints are, beyond certain wins, safety on a lean night and not

@@ -1,5 +1,5 @@
 // Finds moves that settle tonight whatever the other side does: routes that bring home enough food,
-// and pounces that win.
+// and pounces that win. It also finds when routes risk the owl's last catch.
 import ./field { Field, Food }
 import ./game { Game }
 import ./grid { Crossing }
