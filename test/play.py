@@ -314,7 +314,7 @@ signal.alarm(120)  # A prompt that's never flushed would otherwise hang the scri
 with ThreadPoolExecutor(4) as pool:
     games = "".join(pool.map(check_whole_games, range(50)))
     milder = "".join(pool.map(check_whole_games, range(48), [*range(1, 7)] * 8))
-    for ending in ENDINGS[:3]:  # Random moves don't last until the thaw, so src/main.tests has that.
+    for ending in ENDINGS[:3]:  # Random moves don't last until the thaw, so src/end_to_end has that.
         assert ending in games and ending in milder, ending
     list(pool.map(check_lemmings_go_for_the_win, range(400)))
     for meal in [1, 4]:
