@@ -10,6 +10,17 @@ test "the player is asked for a side, and lemmings that never forage lose" {
   expect played.contains("onto the open snow.\nYou lose.")
 }
 
+test "any answer but a side or quit just brings the question again" {
+  expect play("--seed 5", "help; lemming; QUIT").lines() == [
+    "UNDER THE OWL'S SNOW",
+    "> Which side will you play? (lemmings or owl)",
+    "> Which side will you play? (lemmings or owl)",
+    "> Which side will you play? (lemmings or owl)",
+    "You leave the tundra.",
+    "To play this winter again, use --seed 5.",
+  ]
+}
+
 test "the meal counts when the player is asked for a side" {
   played = play("--meal 5 --seed 80", "owl; pounce f2 g3; pounce g3 g5; quit")
   expect lines_with(played, "Store: ")[1] == "Store: 5 delivered - 0 eaten = 5."

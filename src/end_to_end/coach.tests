@@ -2,7 +2,8 @@
 import server/scenarios
 import ../helpers { places }
 import ./terminal {
-  last_hint, lines_with, passes, play, routes_in, six_good_nights, twelve_nights_of_pounces,
+  dawn_of, last_hint, lines_with, passes, play, routes_in, six_good_nights,
+  twelve_nights_of_pounces,
 }
 
 with scenarios
@@ -93,6 +94,17 @@ test "on the last night, the owl's hint keeps the lemmings from 70 when it can" 
   expect_winning_hint("owl --seed 2546 --meal 4", earlier, ["e2 c4", "e2 d4"])
 }
 
+test "when the lemmings would lose anyway, the owl's hint is to pass" {
+  earlier = """
+    pounce e1 d2; pounce c1 g3; pounce d2 g3; pounce c1 g3; pounce c1 f1; pounce c1 g1
+    pounce c1 g1; pounce c1 g1; pounce c1 c4; pounce c1 d4; pounce c1 f1
+    """
+  played = play("owl --seed 33 --meal 4", "{earlier}; hint; pass")
+  expect last_hint(played)
+    == ["pass", "The hint's odds: none.", "That wins wherever the foragers go."]
+  expect dawn_of(11, played).contains("56 of 70 food") and dawn_of(12, played).contains("You win!")
+}
+
 // ── Lean nights ──
 
 // With seed 40, these leave 4 food in the store.
@@ -144,6 +156,30 @@ test "on the last night, the hint goes for enough food to win" {
   hint = last_hint(played)
   expect routes_in(hint[0]).sum(route => loads[route.last_bytes(2)]) >= 15
   expect hint[1].count("100%") < hint[1].count("%")
+}
+
+test "on a lean night, the hint passes over safe routes that would give up" {
+  // These are the hinted digs, and on the lean nights, the hinted routes.
+  earlier = """
+    dig b5-c5-d5-e5-e4-e3-d3; pass
+    dig e3-d3-c3-b3-b4-b5-c5; pass
+    dig d4-e4-f4-f3-f2-f1-g1; send e3-d3-c3-b3-b4-b5, e3-d3-d4-d5, e3-f3-f4-g4; go
+    dig d5-d4-d3-d2-c2-b2-b3; pass
+    dig d5-d4-e4-f4-g4-g5-h5; send e3-d3-c3-b3-b4-b5, e3-f3-f4-g4-g5-h5, e3-d3-d2-c2-b2; go
+    dig b2-c2-d2-d3-d4-d5-c5; pass
+    dig b2-b3-c3-d3-e3-f3-f4; pass
+    dig f4-f3-g3-g4-g5-f5-e5; send e3-f3-g3-g4-g5-h5, e3-d3-c3-b3-b4-b5, e3-d3-d2-c2-b2; go
+    dig g4-f4-e4-d4-c4-c3-b3; pass
+    dig g4-g5-f5-e5-d5-d4-d3; pass
+    """
+  played = play("lemmings --seed 4 --meal 4", "{earlier}; hint; dig g1-h1-h2-h3-h4-h5-g5; hint")
+  expect dawn_of(10, played).contains("34 of 70 food")
+  expect lines_with(played, "Hint: ")[0] == "Hint: dig g1-h1-h2-h3-h4-h5-g5"
+  expect last_hint(played) == [
+    "send e3-d3-c3-b3-b4-b5, e3-f3-f2-f1-g1-h1, e3-e4-e5-d5",
+    "The hint's odds: g3 73%, g1 62%, f2 62%, b3 62%, c3 62%, b4 62%, …",
+    "That's safe tonight wherever the owl pounces.",
+  ]
 }
 
 // ── The twelfth catch ──

@@ -127,6 +127,9 @@ test "the computer's lemmings don't stay home when they'd need more than a night
   delivered = lines_with(played, "Store: ").map(line => line.words().get(1)?.to_int() else 0)
   expect delivered[9] == 46 and delivered[10] >= 50
 
+  // The owl could stop them all, but their plan is still mixed.
   odds = lines_with(played, "odds were")[10]
-  expect odds.count("100%") < odds.count("%")
+  expect odds == "The lemmings' odds were: c1 100%, e1 100%, f1 100%, f2 85%, e2 65%, b2 42%, …"
+  expect lines_with(dawn_of(11, played), "  e3-")
+    == ["  Home with 7 berries  e3-e2-f2-f1-e1-d1-c1-b1"]
 }

@@ -1,6 +1,6 @@
 // The questions of a night, and what becomes of a line that's refused.
 import server/scenarios
-import ./terminal { lines_with, play }
+import ./terminal { dawn_of, lines_with, play }
 
 with scenarios
 
@@ -47,6 +47,21 @@ test "the lemmings' slips are explained, and cost no turn" {
   }
 }
 
+test "a move that's out of turn is refused, and a bad crossing in a dig is named first" {
+  (side, slip, message) = each(
+    ("lemmings", "send zz", "The night begins with digging, so dig or pass."),
+    ("lemmings", "go", "The night begins with digging, so dig or pass."),
+    ("lemmings", "pounce d2", "The night begins with digging, so dig or pass."),
+    ("lemmings", "dig zz", "A crossing is a letter and a number, from a1 to i5."),
+    ("owl", "send zz", "An owl can only pounce or pass."),
+    ("owl", "go", "An owl can only pounce or pass."),
+    ("owl", "dig zz", "A crossing is a letter and a number, from a1 to i5."),
+  )
+  played = play("{side} --seed 1", slip)
+  question = lines_with(played, "> Where")[0]
+  expect played.contains("{question}\n{message}\n{question}\n") and not played.contains("Dawn")
+}
+
 test "a slip at Ready? drops the plan, so go sends nobody" {
   slip = each("sned e5", "send,e5", "dig a1 a2")
   played = play("lemmings --seed 1", "pass; send d1; {slip}; go")
@@ -60,4 +75,13 @@ test "a blank line, map, help or hint at Ready? leaves the plan standing" {
   played = play("lemmings --seed 1", "pass; send d1; {each("", "map", "help", "hint")}; go")
   (_, some(dawn)) = played.cut_text("Dawn") else panic("the night was played")
   expect lines_with(dawn, "  e3-").map(line => "{line.last_bytes(2)}") == ["d1"]
+}
+
+test "a pass at Ready? sends nobody" {
+  dawn = dawn_of(1, play("lemmings --seed 1", "pass; send d1; pass"))
+  expect dawn.starts_with("""
+    The owl pounced on e4 and f4, and the snow fell in.
+      No forager left the nest.
+    """)
+  expect dawn.contains("your move could expect 0.0 food and 0.0 catches.")
 }
