@@ -1,6 +1,7 @@
 import ./field { Food, Patch }
 import ./helpers {
-  at, four_spokes, late_game, line, no_certain_win, places, random_positions, small_field,
+  all_ambushes, at, four_spokes, fully_dug, late_game, line, nearest, no_certain_win,
+  open_to_the_owl, places, random_positions, small_field,
 }
 import ./routing
 import ./tundra
@@ -34,9 +35,7 @@ test "its moves are legal, whatever a player has dug and struck" (
   // The moss is picked bare, so e1 gives no shelter. Each pounce lands as near its aim as it can.
   for _ in 0..3 { state.play_night([line("e3 e1")], []) }
   for aims in struck.chunks(2) {
-    open = grid.crossings().filter(crossing => moves.pounces_fault(state.field, [crossing]) is none)
-    pounces = aims.filter_map(aim => open.min_by(crossing => crossing.distance(aim)))
-    state.play_night([], Set.of(pounces).keys())
+    state.play_night([], Set.of(nearest(aims, open_to_the_owl(state.field))).keys())
   }
 
   if choose_stretch(state, edit rng) is some(stretch) { expect state.dig(stretch) succeeds }
@@ -99,12 +98,7 @@ test "of four equal tunnels, the one that's been struck is walked least" {
 
 test "it can plan for a field with every tunnel dug" {
   var rng = random.new(1)
-  var ground = tundra.new_field(edit rng)
-  for from in grid.crossings() {
-    for to in from.neighbors() { ground.dig([from, to]) }
-  }
-
-  var state = Game.new(ground)
+  var state = Game.new(fully_dug(tundra.new_field(edit rng)))
   expect choose_stretch(state, edit rng) is none
   state.play_night(choose_routes(state, edit rng).move, choose_pounces(state, edit rng).move)
 }
@@ -137,13 +131,10 @@ test "a certain win may go the long way round" {
   )
   var rng = random.new(1)
   routes = choose_routes(state, edit rng).move
-  open = grid.crossings().filter(crossing => moves.pounces_fault(state.field, [crossing]) is none)
-  for i, first in open {
-    for second in open[..i] {
-      var played = copy state
-      played.play_night(routes, [first, second])
-      expect played.ending() == :store_filled
-    }
+  for pounces in all_ambushes(state.field) {
+    var played = copy state
+    played.play_night(routes, pounces)
+    expect played.ending() == :store_filled
   }
 }
 
@@ -164,21 +155,9 @@ test "with no certain win, lemmings who are one food short still go out, by vari
   expect Set.of(plan).size > 1
 }
 
-// Every move that the referee allows the owl, including a single pounce and none.
-fn legal_pounces(ground: Field) -> List<List<Crossing>> {
-  open = grid.crossings().filter(crossing => moves.pounces_fault(ground, [crossing]) is none)
-  var all: List<List<Crossing>> = [[]]
-  for i, first in open {
-    all.push([first])
-    for second in open[..i] { all.push([first, second]) }
-  }
-
-  all
-}
-
 // Has the referee play the routes against each move of the owl's.
 fn survives_every_ambush(state: Game, routes: [Route]) -> Bool {
-  legal_pounces(state.field).all(pounces => {
+  all_ambushes(state.field).all(pounces => {
     var played = copy state
     played.play_night(routes, pounces)
     played.ending()?.winner != :owl
@@ -259,11 +238,7 @@ test "they risk every forager for richer food only once the store covers the mea
 test "with every tunnel dug, a lean night's plan is safe and varied" {
   set_time_limit(120s)
   var rng = random.new(1)
-  var ground = tundra.new_field(edit rng)
-  for from in grid.crossings() {
-    for to in from.neighbors() { ground.dig([from, to]) }
-  }
-
+  ground = fully_dug(tundra.new_field(edit rng))
   state = game_after(ground, [(each("", "e5"), ""), ("", "")])
   choice = choose_routes(state, edit rng)
   expect survives_every_ambush(state, choice.move) and Set.of(choice.plan).size > 10
@@ -333,7 +308,7 @@ fn beats_every_route(state: Game, pounces: [Crossing]) -> Bool {
 test "if any pounces would win whatever routes were sent, every move in the owl's plan does" {
   set_time_limit(120s)
   winnable = random_positions(40).filter(state => {
-    legal_pounces(state.field).any(pounces => beats_every_route(state, pounces))
+    all_ambushes(state.field).any(pounces => beats_every_route(state, pounces))
   })
 
   var rng = random.new(1)

@@ -5,7 +5,7 @@ import ./moves { BadPounces, BadRoutes }
 fn three_routes() -> List<Route> { [line("e3 e1"), line("e3 a3"), line("e3 f5 i5")] }
 
 // A game whose only night had this many foragers come home with berries, and this many caught.
-fn game_after(home: Size, caught: Size) -> Game {
+fn one_night_with(home: Size, caught: Size) -> Game {
   safe = Trip { route: line("e3 f5 i5"), food: :berries, caught_at: none }
   trips = List.filled(home, safe) + List.filled(caught, Trip { ..safe, caught_at: at("f5") })
   night = Night { trips, pounces: places("f5"), meals: 0 }
@@ -52,10 +52,10 @@ test "the pups eat from the third night, and the owl wins when they go short" {
 
 test "the first side to its goal wins, and a tie goes to the lemmings" {
   loads = winter_food.ceil_div(Food.berries.load)
-  expect game_after(loads - 1, catches_to_win - 1).ending() is none
-  expect game_after(loads, 0).ending() == :store_filled
-  expect game_after(loads - 1, catches_to_win).ending() == :hunted_out
-  expect game_after(loads, catches_to_win).ending() == :store_filled
+  expect one_night_with(loads - 1, catches_to_win - 1).ending() is none
+  expect one_night_with(loads, 0).ending() == :store_filled
+  expect one_night_with(loads - 1, catches_to_win).ending() == :hunted_out
+  expect one_night_with(loads, catches_to_win).ending() == :store_filled
 }
 
 test "pups who eat the very last of the store haven't gone short" {

@@ -1,4 +1,5 @@
-// Lets tests name crossings as a player does, and gives them positions to play from.
+// Lets tests name crossings as a player does, gives them positions to play from, and lists moves in
+// slow, plain ways that don't rely on the program's own searches.
 import random { Rng }
 import ./field { Field, Food, Patch }
 import ./game { Game, Meal }
@@ -12,6 +13,11 @@ pub fn at(name: Str) -> Crossing { Crossing.named(name) else panic("not a crossi
 pub fn places(names: Str) -> List<Crossing> { names.words().map(name => at(name)) }
 
 pub fn line(corners: Str) -> List<Crossing> { grid.line_through(places(corners)) }
+
+// Moves each aim to the nearest of the choices, so that generated crossings are all of some use.
+pub fn nearest(aims: [Crossing], choices: [Crossing]) -> List<Crossing> {
+  aims.filter_map(aim => choices.min_by(choice => choice.distance(aim)))
+}
 
 //    a   b   c   d   e   f   g   h   i
 // 1                  M
@@ -35,6 +41,14 @@ pub fn four_spokes() -> Field {
   var field = Field.new(Map.of(sites, site => (site, Patch { food: :moss })))
   for site in sites { field.dig(grid.line_through([grid.nest, site])) }
   field
+}
+
+pub fn fully_dug(take ground: Field) -> Field {
+  for from in grid.crossings() {
+    for to in from.neighbors() { ground.dig([from, to]) }
+  }
+
+  ground
 }
 
 // A game whose lemmings have picked row 5 bare, for 61 food and `moss_loads` of moss. That leaves
@@ -115,4 +129,30 @@ pub fn ways_to_food(ground: Field) -> List<Route> {
   ground.patches.keys()
     .sorted_by(site => -ground.patches[site].food.load)
     .filter_map(site => routing.route_through(ground, [site]) catch _ { return none })
+}
+
+// Every walk that continues `start` without visiting a crossing twice.
+pub fn all_walks(ground: Field, start: Route = [grid.nest]) -> List<Route> {
+  var walks: List<Route> = [start]
+  for next in ground.exits(moves.destination(start)) {
+    if not start.has(next) { walks += all_walks(ground, start + [next]) }
+  }
+
+  walks
+}
+
+pub fn open_to_the_owl(ground: Field) -> List<Crossing> {
+  grid.crossings().filter(crossing => moves.pounces_fault(ground, [crossing]) is none)
+}
+
+// Every move that the referee allows the owl, including a single pounce and none.
+pub fn all_ambushes(ground: Field) -> List<List<Crossing>> {
+  open = open_to_the_owl(ground)
+  var all: List<List<Crossing>> = [[]]
+  for i, first in open {
+    all.push([first])
+    for second in open[..i] { all.push([first, second]) }
+  }
+
+  all
 }

@@ -1,5 +1,5 @@
 import ./commands
-import ./helpers { four_spokes }
+import ./helpers { four_spokes, fully_dug }
 import ./report
 import ./routing
 import ./tundra
@@ -13,11 +13,7 @@ test "a hinted stretch reads back as just that stretch" (seed: Int) {
 
 test "with every tunnel dug, hinted routes read back as just those routes" {
   var rng = random.new(1)
-  var ground = tundra.new_field(edit rng)
-  for from in grid.crossings() {
-    for to in from.neighbors() { ground.dig([from, to]) }
-  }
-
+  ground = fully_dug(tundra.new_field(edit rng))
   state = Game.new(ground)
   for move in Set.of(routes(state, Dice.new(1, 1)).plan).keys().first_items(20) {
     printed = report.routes_hint(state, Choice { move, plan: [move] })

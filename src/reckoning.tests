@@ -1,4 +1,6 @@
-import ./helpers { four_spokes, line, places, small_field }
+import ./helpers {
+  all_ambushes, all_walks, four_spokes, line, nearest, open_to_the_owl, places, small_field,
+}
 
 expect [0, 4, 5, 14, 15, 164, 165, 995].map(total => average_in_tenths(total, 100))
   == [0, 0, 1, 1, 2, 16, 17, 100]
@@ -13,28 +15,14 @@ fn refereed(field: Field, nights: [(List<Route>, List<Crossing>)]) -> Totals {
   }
 }
 
-// Every way to food that begins with this route, and never doubles back.
-fn ways_on(field: Field, route: Route) -> List<Route> {
-  here = moves.destination(route)
-  var ways = field.exits(here)
-    .filter(next => not route.has(next))
-    .flat_map(next => ways_on(field, route + [next]))
-  if field.patches.has(here) { ways.push(route) }
-  ways
-}
-
 fn legal_teams(field: Field) -> List<List<Route>> {
   var teams: List<List<Route>> = [[]]
-  for route in ways_on(field, [grid.nest]) {
+  for route in all_walks(field).filter(walk => field.patches.has(moves.destination(walk))) {
     larger = teams.map(team => team + [route])
     teams += larger.filter(team => moves.routes_fault(field, team) is none)
   }
 
   teams
-}
-
-fn open_to_the_owl(field: Field) -> List<Crossing> {
-  grid.crossings().filter(crossing => moves.pounces_fault(field, [crossing]) is none)
 }
 
 type Aims = List<[Crossing; 2]> where 1 <= it.size <= 12
@@ -46,10 +34,7 @@ test "no legal routes could expect more than the best" (
 ) {
   var field = if has_spokes { four_spokes() } else { small_field() }
   field.dig(grid.line_through(corners))
-  open = open_to_the_owl(field)
-  plan = aims.map(pair => {
-    Set.of(pair.filter_map(aim => open.min_by(crossing => crossing.distance(aim)))).keys()
-  })
+  plan = aims.map(pair => Set.of(nearest(pair, open_to_the_owl(field))).keys())
 
   named = of_routes(field, [], plan)
   best = refereed(field, plan.map(pounces => (named.best_move, pounces)))
@@ -87,11 +72,8 @@ test "no legal pounces could expect more than the best" (corners: [Crossing; 3],
   expect moves.pounces_fault(field, named.best_move) is none
   expect named.best == best.averaged(plan.size)
   expect of_pounces(field, named.best_move, plan).own == named.best
-  open = open_to_the_owl(field)
-  for first in open {
-    for second in open {
-      other = refereed(field, plan.map(routes => (routes, [first, second])))
-      expect (other.catches, -other.food) <= (best.catches, -best.food)
-    }
+  for pounces in all_ambushes(field) {
+    other = refereed(field, plan.map(routes => (routes, pounces)))
+    expect (other.catches, -other.food) <= (best.catches, -best.food)
   }
 }

@@ -1,4 +1,4 @@
-import ./helpers { at, line, places, small_field }
+import ./helpers { all_walks, at, fully_dug, line, nearest, places, small_field }
 
 test "a route takes the short way, unless a stop sends it round" {
   var field = small_field()
@@ -19,16 +19,6 @@ test "a detour that only adds risk isn't sensible" {
     == [line("e3 e1"), line("e3 a3"), line("e3 f5 i5")]
 }
 
-// Every walk that continues `start` without visiting a crossing twice.
-fn all_walks(field: Field, start: Route) -> List<Route> {
-  var walks: List<Route> = [start]
-  for next in field.exits(moves.destination(start)) {
-    if not start.has(next) { walks += all_walks(field, start + [next]) }
-  }
-
-  walks
-}
-
 test "every way to food has a sensible trail that's as safe" (
   corners: [Crossing; 6],
   pounce: Crossing,
@@ -39,7 +29,7 @@ test "every way to food has a sensible trail that's as safe" (
 
   trails = sensible_trails(field)
   for trail in trails { expect moves.routes_fault(field, [trail.route]) is none }
-  for walk in all_walks(field, [nest]) {
+  for walk in all_walks(field) {
     if not field.patches.has(moves.destination(walk)) { continue }
     expect trails.any(trail => {
       moves.destination(trail.route) == moves.destination(walk)
@@ -51,7 +41,7 @@ test "every way to food has a sensible trail that's as safe" (
 test "a route that's typed in full is taken just as it's typed" (corners: [Crossing; 4]) {
   var field = small_field()
   field.dig(grid.line_through(corners))
-  for walk in all_walks(field, [nest]) { expect route_through(field, walk) == walk }
+  for walk in all_walks(field) { expect route_through(field, walk) == walk }
 }
 
 test "a route to one stop is as short as any, and is refused only if there's none" (
@@ -62,7 +52,7 @@ test "a route to one stop is as short as any, and is refused only if there's non
   field.dig(grid.line_through(corners))
   if not field.is_sheltered(pounce) { field.end_night([pounce]) }
 
-  walks = all_walks(field, [nest])
+  walks = all_walks(field)
   for stop in grid.crossings() {
     ways = walks.filter(walk => walk.last() == stop)
     if ways.is_empty() {
@@ -101,7 +91,7 @@ fn expect_best_route(field: Field, walks: [Route], stops: [Crossing]) {
 test "a route takes the shortest way to each stop in turn, and never visits a crossing twice" {
   var field = small_field()
   field.dig(line("c3 c1 g1 g5"))
-  walks = all_walks(field, [nest])
+  walks = all_walks(field)
   for first in field.reachable() {
     for last in field.reachable() { expect_best_route(field, walks, [first, last]) }
   }
@@ -116,10 +106,8 @@ test "stops are refused only if no walk visits them in order" (
   field.dig(grid.line_through(corners))
   if not field.is_sheltered(pounce) { field.end_night([pounce]) }
 
-  // Each stop is as near its aim as a lemming can get.
-  in_reach = field.reachable().keys()
-  stops = aims.filter_map(aim => in_reach.min_by(crossing => crossing.distance(aim)))
-  walks = all_walks(field, [nest])
+  stops = nearest(aims, field.reachable().keys())
+  walks = all_walks(field)
   for end in 1..=stops.size {
     for start in 0..end { expect_best_route(field, walks, stops[start..end]) }
   }
@@ -133,11 +121,7 @@ test "the way to a stop leaves a way to the next, even if it has to be longer" {
 }
 
 test "on a field with every tunnel dug, a tour is found, and one that has to cross itself isn't" {
-  var field = small_field()
-  for from in grid.crossings() {
-    for to in from.neighbors() { field.dig([from, to]) }
-  }
-
+  field = fully_dug(small_field())
   tour = places("a1 i1 i5 a5")
   expect visits_in_order(route_through(field, tour), tour)
   expect route_through(field, places("a1 i5 i1 a5")) fails NoWay { .. }

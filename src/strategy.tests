@@ -1,5 +1,5 @@
 import ./field { Patch }
-import ./helpers { at, four_spokes, line, places, small_field }
+import ./helpers { all_ambushes, at, four_spokes, line, nearest, places, small_field }
 
 const stakes = Stakes { food_needed: 99, life_cost: 1 }
 
@@ -39,13 +39,9 @@ test "an owl that knew the lemmings' plan would gain under half a food" (corners
   var times_planned = Map<List<Route>, Int>()
   for routes in plans.routes { times_planned.increment(routes) }
 
-  open = grid.crossings().filter(crossing => moves.pounces_fault(field, [crossing]) is none)
-  for i, first in open {
-    for second in open[..i] {
-      total =
-        times_planned.map((routes, times) => times * score_of(field, routes, [first, second])).sum()
-      expect F64(total) / 1000.0 > plans.score - 0.5
-    }
+  for pounces in all_ambushes(field) {
+    total = times_planned.map((routes, times) => times * score_of(field, routes, pounces)).sum()
+    expect F64(total) / 1000.0 > plans.score - 0.5
   }
 }
 
@@ -180,11 +176,8 @@ test "with a load to make up, the reply is the best of the moves that carry it" 
     teams += teams.filter(team => team.size < 3).map(team => team + [route])
   }
 
-  // Each aim is moved to the nearest crossing that the owl can strike.
-  open = moves.exposed_crossings(field, helpers.ways_to_food(field))
-  expected = ambushes.map(aims => {
-    aims.filter_map(aim => open.min_by(crossing => crossing.distance(aim)))
-  })
+  exposed = moves.exposed_crossings(field, helpers.ways_to_food(field))
+  expected = ambushes.map(aims => nearest(aims, exposed))
 
   for least_load in 0..=19 {
     var planner = planner_for(field, Stakes { ..stakes, least_load })
