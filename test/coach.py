@@ -1,47 +1,39 @@
 #!/usr/bin/env python3
 """Types the coach's moves back to the built program, $PROGRAM, through whole games."""
-import os
 import re
 import signal
-import subprocess
+from collections import defaultdict
 from concurrent.futures import ThreadPoolExecutor
 from itertools import combinations_with_replacement
 
-PROGRAM = os.environ["PROGRAM"]
+from terminal import DAWN, converse, options, play, read_dawn, read_dawns
+
 SEEDS = 400
 SEEDS_REPLAYED = 8
 WARNING = "Careful: the owl could win tonight with its twelfth catch."
 
 
 def follow_hints(side, seed, meal):
-    """Returns all that was printed, and the moves that were typed on each night."""
-    text, nights, hint = "", [], None
-    with subprocess.Popen(
-        [PROGRAM, side, "--seed", str(seed), "--meal", str(meal)],
-        stdin=subprocess.PIPE, stdout=subprocess.PIPE, encoding="utf-8",
-    ) as game:
-        for line in game.stdout:
-            text += line
-            if line.startswith("══ Night"):
-                nights.append({})
-            elif line.startswith("Hint: "):
-                hint = line.removeprefix("Hint: ").strip()
-            elif line.startswith("> "):
-                assert line not in nights[-1], f"{nights[-1][line]} was refused"
-                typed, hint = "go" if "Ready?" in line else hint or "hint", None
-                if typed != "hint":
-                    nights[-1][line] = typed
-                print(typed, file=game.stdin, flush=True)
-    assert game.returncode == 0
-    return text, [list(answers.values()) for answers in nights]
+    """Returns the whole game, and the moves that were typed on each night."""
+    nights = defaultdict(dict)
+
+    def answer(question, text):
+        answers = nights[text.count("══ Night")]
+        assert question not in answers, f"{answers[question]} was refused"
+        hint = re.match(r"hint\nHint: (.*)", text.rpartition("\n< ")[2])
+        if not hint and "Ready?" not in question:
+            return "hint"
+        answers[question] = hint[1] if hint else "go"
+        return answers[question]
+
+    text = converse(options(side, seed, meal), answer)
+    return text, [list(answers.values()) for answers in nights.values()]
 
 
 def move_played(side, dawn):
-    pounce_line, _, trips = dawn.split("Store:")[0].strip().partition("\n")
     if side == "owl":
-        pounces = re.findall(r"[a-i]\d", pounce_line)
-        return "pounce " + " ".join(pounces) if pounces else "pass"
-    routes = re.findall(r"\S+-\S+", trips)
+        return "pounce " + " ".join(dawn.pounces) if dawn.pounces else "pass"
+    routes = ["-".join(trip.route) for trip in dawn.trips]
     return "send " + ", ".join(routes) if routes else "pass"
 
 
@@ -50,10 +42,10 @@ def check_winter(text):
         [int(figure.replace(".", "")) for figure in figures]
         for figures in re.findall(r"could expect (\d+\.\d) food and (\d+\.\d) catches", text)
     ]
-    assert len(dawns) == text.count("── Dawn ──")
+    assert len(dawns) == text.count(DAWN)
     assert [sum(tenths) for tenths in zip(*dawns)] == winter
-    food, catches = re.findall(r"lemmings (\d+) of 70 food, owl (\d+) of", text)[-1]
-    assert f"It came to {food} and {catches}.\n" in text
+    last = read_dawns(text)[-1]
+    assert f"It came to {last.delivered} and {last.catches}.\n" in text
 
 
 def check_best_move(side, seed, meal, nights, dawn):
@@ -64,18 +56,14 @@ def check_best_move(side, seed, meal, nights, dawn):
     title, command, food, catches = best.groups()
     dig = nights[-1][:1] if side == "lemmings" else []
     lines = sum(nights[:-1], []) + dig + [command] + (["go"] if "send" in command else [])
-    text = subprocess.run(
-        [PROGRAM, side, "--seed", str(seed), "--meal", str(meal)],
-        input="\n".join(lines), capture_output=True, check=True, encoding="utf-8",
-    ).stdout
-    replayed = text.split("── Dawn ──")[len(nights)]
+    replayed = play(options(side, seed, meal), lines).split(DAWN)[len(nights)]
     assert f"could expect {food} food and {catches} catches.\n{title}: yours.\n" in replayed, command
 
 
 def check_warnings(text):
     """Hinted routes end with the warning just when some pounces would win by the twelfth catch."""
     food = catches = 0
-    for night in text.split("══ Night")[1:]:
+    for night, dawn in zip(text.split("══ Night")[1:], read_dawns(text), strict=True):
         in_reach, _, hint = night.split("Food in reach:")[1].partition("Hint: ")
         loads = {site: int(load) for site, load in re.findall(r"(\w\d) \((\d)\)", in_reach)}
         lines = hint.split("\n> ")[0].split("\n")
@@ -86,14 +74,14 @@ def check_warnings(text):
             home = [loads[route[-1]] for route in routes if set(route).isdisjoint(pounces)]
             is_risky |= catches + len(routes) - len(home) >= 12 and food + sum(home) < 70
         assert (lines[-1] == WARNING) == is_risky == (WARNING in night), night
-        food, catches = map(int, re.search(r"lemmings (\d+) of 70 food, owl (\d+)", night).groups())
+        food, catches = dawn.delivered, dawn.catches
 
 
 def wins_by_hints(side, seed, meal=7):
     try:
         text, nights = follow_hints(side, seed, meal)
-        for night, dawn in enumerate(text.split("── Dawn ──")[1:]):
-            assert move_played(side, dawn) == nights[night][0 if side == "owl" else 1], dawn
+        for night, dawn in enumerate(text.split(DAWN)[1:]):
+            assert move_played(side, read_dawn(dawn)) == nights[night][0 if side == "owl" else 1], dawn
             if seed < SEEDS_REPLAYED:
                 check_best_move(side, seed, meal, nights[: night + 1], dawn)
         for night in text.split("══ Night"):

@@ -5,15 +5,14 @@ It checks the rules against what's printed: the routes against the map, the catc
 pounces, and the store against the loads that came home. It also keeps a field of its own, which
 starts from the first map and changes only by the moves. Every later map has to match that.
 """
-import os
 import random
 import re
 import signal
-import subprocess
 from collections import Counter
 from concurrent.futures import ThreadPoolExecutor
 
-PROGRAM = os.environ["PROGRAM"]
+from terminal import DAWN, converse, options, play, read_dawn, read_dawns
+
 COLUMNS = "abcdefghi"
 LOADS = {"M": 4, "S": 5, "B": 7}
 DRIFT = {"d3": "▒", "e3": "N", "f3": "▒"}
@@ -77,45 +76,31 @@ def answer(prompt, text, rng, is_keen):
     return "go"
 
 
-def play(side, seed, meal):
-    """Returns all that was printed, with each line that was typed after a "< "."""
-    rng, text = random.Random(seed), ""
-    with subprocess.Popen(
-        [PROGRAM, side, "--seed", str(seed)] + (["--meal", str(meal)] if meal != 7 else []),
-        stdin=subprocess.PIPE, stdout=subprocess.PIPE, encoding="utf-8",
-    ) as game:
-        for line in game.stdout:
-            text += line
-            if line.startswith("> "):
-                typed = answer(line, text, rng, is_keen=seed >= 20)
-                text += f"< {typed}\n"
-                print(typed, file=game.stdin, flush=True)
-    assert game.returncode == 0
-    return text
+def play_at_random(side, seed, meal):
+    rng = random.Random(seed)
+    return converse(
+        options(side, seed, meal if meal != 7 else None),
+        lambda question, text: answer(question, text, rng, is_keen=seed >= 20),
+    )
 
 
 def audit(side, meal, text):
-    parts = text.split("── Dawn ──")
+    parts = text.split(DAWN)
     delivered = eaten = caught = 0
-    for night, (before, after) in enumerate(zip(parts, parts[1:]), 1):
+    for night, (before, dawn) in enumerate(zip(parts, read_dawns(text)), 1):
         symbols, open_tunnels = read_map(before)
-        pounce_line, *trips = after.split("Store:")[0].strip().split("\n")
-        pounces = re.findall(r"[a-i]\d", pounce_line)
-        assert all(symbols[pounce] not in "N▒MSB" for pounce in pounces), pounce_line
-        for trip in trips:
-            if "No forager" in trip:
-                continue
-            route = trip.split()[-1].split("-")
-            assert route[0] == "e3", trip
-            assert all({a, b} in open_tunnels for a, b in zip(route, route[1:])), trip
-            met = [crossing for crossing in route if crossing in pounces]
+        assert all(symbols[pounce] not in "N▒MSB" for pounce in dawn.pounces), dawn
+        for fate, route in dawn.trips:
+            assert route[0] == "e3", dawn
+            assert all({a, b} in open_tunnels for a, b in zip(route, route[1:])), dawn
+            met = [crossing for crossing in route if crossing in dawn.pounces]
             load = LOADS[symbols[route[-1]]]
-            assert (f"CAUGHT at {met[0]}" if met else f"Home with {load} ") in trip, trip
+            assert fate.startswith(f"CAUGHT at {met[0]}" if met else f"Home with {load} "), dawn
             caught += bool(met)
             delivered += 0 if met else load
         eaten += min(meal if night >= 3 else 0, delivered - eaten)
-        assert f"Store: {delivered} delivered - {eaten} eaten = {delivered - eaten}." in after
-        assert f"owl {caught} of 12" in after
+        assert (dawn.delivered, dawn.eaten, dawn.store) == (delivered, eaten, delivered - eaten)
+        assert dawn.catches == caught
         reasons = [delivered >= 70, caught >= 12, eaten < meal * (night - 2), night == 12]
         assert any(reasons) == (night == len(parts) - 1)
     assert ("You win!" if (delivered >= 70) == (side == "lemmings") else "You lose.") in text
@@ -137,10 +122,7 @@ class Winter:
 
     def __init__(self, seed):
         # Only the lemmings see a map before the first dig.
-        start = subprocess.run(
-            [PROGRAM, "lemmings", "--seed", str(seed)], input=b"", capture_output=True, check=True
-        )
-        marks, self.tunnels = read_chart(start.stdout.decode())
+        marks, self.tunnels = read_chart(play(options("lemmings", seed), []))
         self.food = {name: mark[0] for name, mark in marks.items() if mark[0] in LOADS}
         assert sorted(self.food.values()) == list("BBBMMMSSS")
         self.loads = dict.fromkeys(self.food, 3)
@@ -223,7 +205,7 @@ EVENTS = re.compile(
     r"|You hear digging along (?P<heard>.*)\."
     r"|^< (?P<typed>.*)(?=\n(?P<reply>.*))"
     r"|Food in reach: (?P<food>.*)"
-    r"|── Dawn ──\n(?P<dawn>(?:.*\n)+?)Store:",
+    r"|── Dawn ──\n(?P<dawn>(?:.*\n)+?Score:.*)",
     re.MULTILINE,
 )
 
@@ -254,17 +236,17 @@ def follow(side, seed, text):
             else:
                 assert not is_refused, event[0]
         else:
-            pounces = re.findall(r"[a-i]\d", event["dawn"].split("\n")[0])
-            routes = [route.split("-") for route in re.findall(r"\S+-\S+", event["dawn"])]
-            played = pounces if side == "owl" else [route[-1] for route in routes]
+            dawn = read_dawn(event["dawn"])
+            routes = [trip.route for trip in dawn.trips]
+            played = dawn.pounces if side == "owl" else [route[-1] for route in routes]
             assert played == typed_move, event[0]
-            winter.play_night(routes, pounces)
+            winter.play_night(routes, dawn.pounces)
 
 
 def check_whole_games(seed, meal=7):
     games = ""
     for side in ["lemmings", "owl"]:
-        text = play(side, seed, meal)
+        text = play_at_random(side, seed, meal)
         try:
             audit(side, meal, text)
             follow(side, seed, text)
@@ -281,31 +263,22 @@ def loads_in_reach(text):
 
 def check_lemmings_go_for_the_win(seed):
     """Against an owl that always passes, they never all stay home with a winning load in reach."""
-    text = subprocess.run(
-        [PROGRAM, "owl", "--seed", str(seed)], input=b"pass\n" * 12, capture_output=True, check=True
-    ).stdout.decode()
-    parts, delivered = text.split("── Dawn ──"), 0
-    for before, after in zip(parts, parts[1:]):
-        if "No forager left the nest." in after:
+    text, delivered = play(options("owl", seed), ["pass"] * 12), 0
+    for before, dawn in zip(text.split(DAWN), read_dawns(text)):
+        if not dawn.trips:
             assert all(delivered + load < 70 for load in loads_in_reach(before)), f"seed {seed}"
-        delivered = int(re.search(r"Store: (\d+) delivered", after)[1])
+        delivered = dawn.delivered
     assert "You lose." in text, f"seed {seed}"
 
 
 def is_won_in_eight_nights(meal, seed):
     """Smaller meals mustn't slow the lemmings down against an owl that always passes."""
-    text = subprocess.run(
-        [PROGRAM, "owl", "--seed", str(seed), "--meal", str(meal)],
-        input=b"pass\n" * 8, capture_output=True, check=True,
-    ).stdout.decode()
-    return int(re.findall(r"Store: (\d+) delivered", text)[-1]) >= 70
+    return read_dawns(play(options("owl", seed, meal), ["pass"] * 8))[-1].delivered >= 70
 
 
 def check_wild_input():
-    lines = [b"\xff\x00\x1b[2J", b"dig" + b" a1 i5" * 100_000, b"pass", b"send " + b"d1," * 10_000 + b"d1"]
-    text = subprocess.run(
-        [PROGRAM, "lemmings", "--seed", "1"], input=b"\n".join(lines), capture_output=True, check=True
-    ).stdout.decode()
+    lines = [b"\xff\x00\x1b[2J", "dig" + " a1 i5" * 100_000, "pass", "send " + "d1," * 10_000 + "d1"]
+    text = play(options("lemmings", 1), lines)
     for message in ["isn't a command", "you can dig only 6", "only 3 foragers", "You leave"]:
         assert message in text, message
 
@@ -320,4 +293,4 @@ with ThreadPoolExecutor(4) as pool:
     for meal in [1, 4]:
         assert sum(pool.map(is_won_in_eight_nights, [meal] * 100, range(100))) >= 95, meal
 check_wild_input()
-assert subprocess.run([PROGRAM, "fox"], capture_output=True).returncode == 2
+play(["fox"], [], exit_code=2)
