@@ -144,11 +144,9 @@ pub fn winning_pounces(state: Game) -> List<Crossing>? {
 // Whether some pounces would bring the owl to its goal, and leave the lemmings short of theirs.
 pub fn risks_the_last_catch(state: Game, routes: [Route]) -> Bool {
   claim result == any pounces: List<Crossing> {
-    first = pounces.first() else grid.nest
-    second = pounces.last() else grid.nest
     moves.are_legal_pounces(state.field, pounces)
-      and state.catches() + moves.toll(state.field, routes, first, second) >= 12
-      and state.deliveries() + moves.haul(state.field, routes, first, second) < 70
+      and state.catches() + moves.toll(routes, pounces) >= 12
+      and state.deliveries() + moves.haul(state.field, routes, pounces) < 70
   }
 
   catches_needed = game.catches_to_win - state.catches()

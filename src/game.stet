@@ -145,19 +145,20 @@ pub fn Game.food_to_survive(self) -> Int {
 }
 
 // Once these routes have met these pounces, the owl hasn't won.
-pub spec fn Game.survives(self, routes: [Route], first: Crossing, second: Crossing) -> Bool {
-  haul = moves.haul(@field, routes, first, second)
+pub spec fn Game.survives(self, routes: [Route], pounces: [Crossing]) -> Bool {
+  haul = moves.haul(@field, routes, pounces)
   @deliveries() + haul >= 70
     or (@nights.size + 1 < 12
       and @store + haul >= appetite_on(@nights.size + 1, @meal)
-      and @catches() + moves.toll(@field, routes, first, second) < 12)
+      and @catches() + moves.toll(routes, pounces) < 12)
 }
 
 // The routes are legal, and the owl can't win tonight, wherever it pounces.
 pub spec fn Game.is_safe(self, routes: [Route]) -> Bool {
   opaque
-  moves.are_legal_routes(@field, routes)
-    and every first: Crossing, second: Crossing { @survives(routes, first, second) }
+  moves.are_legal_routes(@field, routes) and every pounces: List<Crossing> {
+    if moves.are_legal_pounces(@field, pounces) { @survives(routes, pounces) }
+  }
 }
 
 // The store won't cover tonight's meal, and the routes risk a loss that others would rule out.
@@ -192,9 +193,7 @@ pub spec fn Game.gives_up_needlessly(self, routes: [Route]) -> Bool {
 pub spec fn Game.is_certain_owl_win(self, pounces: [Crossing]) -> Bool {
   opaque
   moves.are_legal_pounces(@field, pounces) and every routes: List<Route> {
-    if moves.are_legal_routes(@field, routes) {
-      not @survives(routes, pounces.first() else grid.nest, pounces.last() else grid.nest)
-    }
+    if moves.are_legal_routes(@field, routes) { not @survives(routes, pounces) }
   }
 }
 
@@ -241,8 +240,7 @@ pub fn Game.play_night(edit self, routes: [Route], pounces: [Crossing]) {
   claim if succeeds { @field.has_collapses_after(old @field, pounces) }
   claim if succeeds and (old self).is_certain_win(routes) { @ending() == :store_filled }
   claim if succeeds and (old self).ending() is none {
-    (@ending()?.winner != :owl)
-      == (old self).survives(routes, pounces.first() else grid.nest, pounces.last() else grid.nest)
+    (@ending()?.winner != :owl) == (old self).survives(routes, pounces)
   }
 
   claim if succeeds {
@@ -283,10 +281,8 @@ pub fn Game.play_night(edit self, routes: [Route], pounces: [Crossing]) {
   if moves.pounces_fault(@field, pounces) is some(fault) { fail fault }
 
   trips = routes.map(route => moves.walk(@field, route, pounces))
-  prove trips.sum(trip => trip.delivery())
-    == moves.haul(@field, routes, pounces.first() else grid.nest, pounces.last() else grid.nest)
-  prove trips.count(trip => trip.caught_at is not none)
-    == moves.toll(@field, routes, pounces.first() else grid.nest, pounces.last() else grid.nest)
+  prove trips.sum(trip => trip.delivery()) == moves.haul(@field, routes, pounces)
+  prove trips.count(trip => trip.caught_at is not none) == moves.toll(routes, pounces)
 
   // Without this, the proof that no patch loses two loads is slow, and easily lost.
   prove every site: Crossing { loads_taken(trips, site) <= 1 } by {

@@ -95,6 +95,14 @@ pub spec fn is_exposed(field: Field, route: [Crossing], crossing: Crossing) -> B
   route.has(crossing) and not field.is_sheltered(crossing)
 }
 
+// The forager gets to the crossing through an open tunnel.
+pub proof fn what_is_exposed_can_be_struck(field: Field, route: Route, crossing: Crossing) {
+  require is_walkable(field, route), is_exposed(field, route, crossing)
+  claim can_be_struck(field, crossing)
+
+  if route.find(crossing) is some(at) { prove field.is_open(route[at - 1], crossing) }
+}
+
 pub fn exposed_crossings(field: Field, routes: [Route]) -> List<Crossing> {
   claim every crossing: Crossing {
     result.has(crossing) == any route in routes { is_exposed(field, route, crossing) }
@@ -112,24 +120,26 @@ pub spec fn full_haul(field: Field, routes: [Route]) -> Int {
   routes.sum(route => load_of(field, route))
 }
 
-// The food that gets home past two pounces. A sheltered crossing stands for one that isn't made.
-pub spec fn haul(field: Field, routes: [Route], first: Crossing, second: Crossing) -> Int {
-  routes.sum(route => {
-    is_caught = is_exposed(field, route, first) or is_exposed(field, route, second)
-    if is_caught { 0 } else { load_of(field, route) }
-  })
+pub spec fn is_caught(route: [Crossing], pounces: [Crossing]) -> Bool {
+  any crossing in route { pounces.has(crossing) }
 }
 
-// The foragers that those two pounces catch.
-pub spec fn toll(field: Field, routes: [Route], first: Crossing, second: Crossing) -> Int {
-  routes.count(route => is_exposed(field, route, first) or is_exposed(field, route, second))
+// The food that gets home past these pounces.
+pub spec fn haul(field: Field, routes: [Route], pounces: [Crossing]) -> Int {
+  routes.sum(route => if is_caught(route, pounces) { 0 } else { load_of(field, route) })
+}
+
+// The foragers that these pounces catch.
+pub spec fn toll(routes: [Route], pounces: [Crossing]) -> Int {
+  routes.count(route => is_caught(route, pounces))
 }
 
 // The routes are legal, and bring home at least this much food wherever the owl pounces.
 pub spec fn are_sure_to_deliver(field: Field, routes: [Route], food: Int) -> Bool {
   opaque
-  are_legal_routes(field, routes)
-    and every first: Crossing, second: Crossing { haul(field, routes, first, second) >= food }
+  are_legal_routes(field, routes) and every pounces: List<Crossing> {
+    if are_legal_pounces(field, pounces) { haul(field, routes, pounces) >= food }
+  }
 }
 
 fn route_fault(field: Field, route: Route) -> BadRoutes? {
@@ -205,14 +215,12 @@ pub fn legal_pounces(field: Field) -> List<List<Crossing>> {
   all.filter(pounces => pounces_fault(field, pounces) is none)
 }
 
+// What one night comes to, or several added up.
 pub data Outcome { food: Int, catches: Int }
 
 // What a night with these moves would come to.
 pub fn outcome(field: Field, routes: [Route], pounces: [Crossing]) -> Outcome {
-  claim if are_legal_pounces(field, pounces) {
-    result.food == haul(field, routes, pounces.first() else nest, pounces.last() else nest)
-      and result.catches == toll(field, routes, pounces.first() else nest, pounces.last() else nest)
-  }
+  claim result.food == haul(field, routes, pounces) and result.catches == toll(routes, pounces)
 
   trips = routes.map(route => walk(field, route, pounces))
   Outcome {

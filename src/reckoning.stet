@@ -3,13 +3,10 @@
 import ./field { Field }
 import ./game { Night }
 import ./grid { Crossing, Footprint }
-import ./moves { Route }
+import ./moves { Outcome, Route, is_caught }
 import ./routing { Trail }
 
 part proofs/reckoning
-
-// Food and catches, added up over every move in a plan. Moves are compared by these exact totals.
-data Totals { food: Int, catches: Int }
 
 // Food and catches on average, rounded as they're printed.
 pub data Outlook { food_tenths: Int, catch_tenths: Int }
@@ -17,43 +14,29 @@ pub data Outlook { food_tenths: Int, catch_tenths: Int }
 // The outlook for the player's own move, and for the best one.
 pub data Reckoning<Move> { own: Outlook, best: Outlook, best_move: Move }
 
-spec fn is_caught(route: [Crossing], pounces: [Crossing]) -> Bool {
-  any crossing in route { pounces.has(crossing) }
-}
-
-// What the routes deliver, and how many of their foragers are caught, on a night with these
-// pounces.
-spec fn food_from(field: Field, routes: [Route], pounces: [Crossing]) -> Int {
-  routes.sum(route => if is_caught(route, pounces) { 0 } else { moves.load_of(field, route) })
-}
-
-spec fn catches_from(routes: [Route], pounces: [Crossing]) -> Int {
-  routes.count(route => is_caught(route, pounces))
-}
-
-// Those are the figures that the referee records for such a night.
+// A night's haul and toll are the figures that the referee records for it.
 pub proof fn the_referee_agrees(night: Night, field: Field, routes: [Route], pounces: [Crossing]) {
   require game.records_moves(night, field, routes, pounces)
-  claim night.deliveries() == food_from(field, routes, pounces)
-  claim night.catches() == catches_from(routes, pounces)
+  claim night.deliveries() == moves.haul(field, routes, pounces)
+  claim night.catches() == moves.toll(routes, pounces)
 }
 
 // The same, added up over the owl's plan.
 spec fn food_for_routes(field: Field, routes: [Route], plan: [List<Crossing>]) -> Int {
-  plan.sum(pounces => food_from(field, routes, pounces))
+  plan.sum(pounces => moves.haul(field, routes, pounces))
 }
 
 spec fn catches_for_routes(routes: [Route], plan: [List<Crossing>]) -> Int {
-  plan.sum(pounces => catches_from(routes, pounces))
+  plan.sum(pounces => moves.toll(routes, pounces))
 }
 
 // And over the lemmings' plan.
 spec fn food_for_pounces(field: Field, pounces: [Crossing], plan: [List<Route>]) -> Int {
-  plan.sum(routes => food_from(field, routes, pounces))
+  plan.sum(routes => moves.haul(field, routes, pounces))
 }
 
 spec fn catches_for_pounces(pounces: [Crossing], plan: [List<Route>]) -> Int {
-  plan.sum(routes => catches_from(routes, pounces))
+  plan.sum(routes => moves.toll(routes, pounces))
 }
 
 // The average is at most half a tenth below the figure, and less than half a tenth above it.
@@ -83,10 +66,10 @@ fn average_in_tenths(total: Int, count: Int) -> Int {
   (20 * total + count) / (2 * count)
 }
 
-fn Totals.averaged(self, count: Int) -> Outlook {
+fn averaged(totals: Outcome, count: Int) -> Outlook {
   Outlook {
-    food_tenths: average_in_tenths(@food, count),
-    catch_tenths: average_in_tenths(@catches, count),
+    food_tenths: average_in_tenths(totals.food, count),
+    catch_tenths: average_in_tenths(totals.catches, count),
   }
 }
 
@@ -122,12 +105,12 @@ fn outlook_for(field: Field, routes: [Route], plan: [List<Crossing>]) -> Outlook
 
   proof foragers_add_up(field, routes, plan)
   team = prospects(field, routes, plan)
-  totals = Totals {
+  totals = Outcome {
     food: team.sum(prospect => prospect.food),
     catches: team.sum(prospect => prospect.catches),
   }
 
-  totals.averaged(plan.size)
+  averaged(totals, plan.size)
 }
 
 // Foragers don't affect each other, so each in turn takes the best route to a patch that's left.
@@ -203,22 +186,15 @@ fn best_routes(field: Field, plan: [List<Crossing>]) -> List<Route> {
 // The routes that bring the most food past these pounces, and lose no forager to them.
 pub fn best_reply(field: Field, pounces: List<Crossing>) -> List<Route> {
   proved require moves.are_legal_pounces(field, pounces)
-  spec first = pounces.first() else grid.nest
-  spec second = pounces.last() else grid.nest
-  claim moves.are_legal_routes(field, result) and moves.toll(field, result, first, second) == 0
+  claim moves.are_legal_routes(field, result) and moves.toll(result, pounces) == 0
   claim every others: List<Route> {
     if moves.are_legal_routes(field, others) {
-      moves.haul(field, others, first, second) <= moves.haul(field, result, first, second)
+      moves.haul(field, others, pounces) <= moves.haul(field, result, pounces)
     }
   }
 
   prove every routes: List<Route> {
-    food_for_routes(field, routes, [pounces]) == moves.haul(field, routes, first, second)
-  } by {
-    prove every route in routes {
-      is_caught(route, pounces)
-        == (moves.is_exposed(field, route, first) or moves.is_exposed(field, route, second))
-    }
+    food_for_routes(field, routes, [pounces]) == moves.haul(field, routes, pounces)
   }
 
   best_routes(field, [pounces])
@@ -249,7 +225,7 @@ fn quarry_on(field: Field, routes: [Route]) -> List<Quarry> {
 }
 
 // What each of the owl's moves comes to over the plan.
-fn ambush_totals(field: Field, ambushes: [List<Crossing>], plan: [List<Route>]) -> List<Totals> {
+fn ambush_totals(field: Field, ambushes: [List<Crossing>], plan: [List<Route>]) -> List<Outcome> {
   claim result.size == ambushes.size
   claim every i, totals in result {
     totals.food == food_for_pounces(field, ambushes[i], plan)
@@ -259,7 +235,7 @@ fn ambush_totals(field: Field, ambushes: [List<Crossing>], plan: [List<Route>]) 
   teams = plan.map(routes => quarry_on(field, routes))
   ambushes.map(pounces => {
     covered = Footprint.of(pounces)
-    var totals = Totals { food: 0, catches: 0 }
+    var totals = Outcome { food: 0, catches: 0 }
     for i, team in teams {
       invariant totals.food == food_for_pounces(field, pounces, plan[..i])
       invariant totals.catches == catches_for_pounces(pounces, plan[..i])
@@ -302,5 +278,5 @@ pub fn of_pounces(
 
   best_move = best_pounces(field, plan)
   totals = ambush_totals(field, [pounces, best_move], plan)
-  Reckoning { own: totals[0].averaged(plan.size), best: totals[1].averaged(plan.size), best_move }
+  Reckoning { own: averaged(totals[0], plan.size), best: averaged(totals[1], plan.size), best_move }
 }

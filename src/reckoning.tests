@@ -6,10 +6,10 @@ expect [0, 4, 5, 14, 15, 164, 165, 995].map(total => average_in_tenths(total, 10
   == [0, 0, 1, 1, 2, 16, 17, 100]
 
 // Has the referee walk each night's routes past its pounces.
-fn refereed(field: Field, nights: [(List<Route>, List<Crossing>)]) -> Totals {
+fn refereed(field: Field, nights: [(List<Route>, List<Crossing>)]) -> Outcome {
   trips =
     nights.flat_map(((routes, pounces)) => routes.map(route => moves.walk(field, route, pounces)))
-  Totals {
+  Outcome {
     food: trips.sum(trip => trip.delivery()),
     catches: trips.count(trip => trip.caught_at is not none),
   }
@@ -39,7 +39,7 @@ test "no legal routes could expect more than the best" (
   named = of_routes(field, [], plan)
   best = refereed(field, plan.map(pounces => (named.best_move, pounces)))
   expect moves.routes_fault(field, named.best_move) is none
-  expect named.best == best.averaged(plan.size)
+  expect named.best == averaged(best, plan.size)
   expect of_routes(field, named.best_move, plan).own == named.best
   for routes in legal_teams(field) {
     other = refereed(field, plan.map(pounces => (routes, pounces)))
@@ -70,7 +70,7 @@ test "no legal pounces could expect more than the best" (corners: [Crossing; 3],
   named = of_pounces(field, [], plan)
   best = refereed(field, plan.map(routes => (routes, named.best_move)))
   expect moves.pounces_fault(field, named.best_move) is none
-  expect named.best == best.averaged(plan.size)
+  expect named.best == averaged(best, plan.size)
   expect of_pounces(field, named.best_move, plan).own == named.best
   for pounces in all_ambushes(field) {
     other = refereed(field, plan.map(routes => (routes, pounces)))

@@ -10,8 +10,6 @@ import ./moves { Route, Trip }
 import ./routing { Trail }
 import ./teams { Forager }
 
-part proofs/strategy
-
 const rounds_per_guess = 10
 
 // The lemmings score the food that they bring home, less `life_cost` for each forager that's
@@ -103,7 +101,7 @@ pub fn Planner.unshuffled(field: Field, stakes: Stakes) -> Planner {
   prove are_distinct(worth_watching)
   prove every crossing in worth_watching { moves.can_be_struck(field, crossing) } by {
     if trails.first_where(trail => trail.exposed.has(crossing)) is some(trail) {
-      what_is_exposed_can_be_struck(field, trail, crossing)
+      moves.what_is_exposed_can_be_struck(field, trail.route, crossing)
     }
   }
 

@@ -17,10 +17,12 @@ proof fn a_safe_move_is_sure(state: Game, routes: [Route]) {
     endgame.two_may_be_caught(state.field, routes, 1)
     endgame.two_may_be_caught(state.field, routes, 2)
     prove every route in routes { state.deliveries() + moves.load_of(state.field, route) >= 70 }
-    prove every first: Crossing, second: Crossing {
-      state.deliveries() + moves.haul(state.field, routes, first, second) >= 70
+    prove every pounces: List<Crossing> {
+      if moves.are_legal_pounces(state.field, pounces) {
+        state.deliveries() + moves.haul(state.field, routes, pounces) >= 70
+      }
     } by {
-      prove moves.haul(state.field, routes, first, second) >= 1
+      prove moves.haul(state.field, routes, pounces) >= 1
     }
   }
 }

@@ -5,6 +5,23 @@ pub proof fn separate_trails_deliver(field: Field, a: Trail, b: Trail, c: Trail,
   require are_separate(a, b), are_separate(a, c), are_separate(b, c)
   require every trail in [a, b, c] { trail.fetches(field, food) }
   claim moves.are_sure_to_deliver(field, [a.route, b.route, c.route], food)
+
+  // Each pounce stops at most one of the three.
+  prove every pounces: List<Crossing> {
+    if moves.are_legal_pounces(field, pounces) {
+      moves.haul(field, [a.route, b.route, c.route], pounces) >= food
+    }
+  } by {
+    prove every trail in [a, b, c] {
+      moves.is_caught(trail.route, pounces)
+        == ((pounces.size > 0 and trail.exposed.has(pounces[0]))
+          or (pounces.size > 1 and trail.exposed.has(pounces[1])))
+    }
+
+    prove not (moves.is_caught(a.route, pounces)
+      and moves.is_caught(b.route, pounces)
+      and moves.is_caught(c.route, pounces))
+  }
 }
 
 // Where a route comes out from under the drift. No patch grows that near, so the owl can strike it.
@@ -12,6 +29,28 @@ spec fn weak_spot(field: Field, route: Route) -> Crossing {
   claim if moves.is_walkable(field, route) { moves.is_exposed(field, route, result) }
 
   route.first_where(crossing => not crossing.is_under_drift()) else grid.nest
+}
+
+// The owl's move that catches whoever passes either crossing.
+spec fn both(one: Crossing, other: Crossing) -> [Crossing] {
+  if one == other { [one] } else { [one, other] }
+}
+
+// The owl can strike any two crossings at which foragers are exposed.
+proof fn may_strike_both(field: Field, routes: [Route], food: Int, one: Crossing, other: Crossing) {
+  require moves.are_sure_to_deliver(field, routes, food)
+  require any route in routes { moves.is_exposed(field, route, one) }
+  require any route in routes { moves.is_exposed(field, route, other) }
+  claim moves.are_legal_pounces(field, both(one, other))
+  claim moves.haul(field, routes, both(one, other)) >= food
+
+  if routes.first_where(route => moves.is_exposed(field, route, one)) is some(route) {
+    moves.what_is_exposed_can_be_struck(field, route, one)
+  }
+
+  if routes.first_where(route => moves.is_exposed(field, route, other)) is some(route) {
+    moves.what_is_exposed_can_be_struck(field, route, other)
+  }
 }
 
 spec fn share_no_risk(field: Field, a: Route, b: Route) -> Bool {
@@ -24,10 +63,10 @@ proof fn it_takes_three(field: Field, routes: [Route], food: Int) {
   require food >= 1, moves.are_sure_to_deliver(field, routes, food)
   claim routes.size == 3
 
-  prove moves.haul(field, routes, grid.nest, grid.nest) >= food
+  prove moves.haul(field, routes, []) >= food
 
   last = routes[routes.size - 1]
-  prove moves.haul(field, routes, weak_spot(field, routes[0]), weak_spot(field, last)) >= food
+  may_strike_both(field, routes, food, weak_spot(field, routes[0]), weak_spot(field, last))
 }
 
 spec fn are_three_loads(field: Field, routes: [Route]) -> Bool {
@@ -55,12 +94,14 @@ proof fn any_one_may_be_left(field: Field, routes: [Route], food: Int, i: Size, 
   claim moves.load_of(field, routes[k]) >= food
   claim share_no_risk(field, routes[i], routes[j])
 
-  prove moves.haul(field, routes, weak_spot(field, routes[i]), weak_spot(field, routes[j])) >= food
+  may_strike_both(field, routes, food, weak_spot(field, routes[i]), weak_spot(field, routes[j]))
   prove every crossing: Crossing {
     not (moves.is_exposed(field, routes[i], crossing)
       and moves.is_exposed(field, routes[j], crossing))
   } by {
-    prove moves.haul(field, routes, crossing, weak_spot(field, routes[k])) >= food
+    if moves.is_exposed(field, routes[i], crossing) {
+      may_strike_both(field, routes, food, crossing, weak_spot(field, routes[k]))
+    }
   }
 }
 
@@ -131,14 +172,15 @@ proof fn no_other_routes_deliver(
 pub proof fn two_may_be_caught(field: Field, routes: [Route], k: Size) {
   require moves.are_sure_to_deliver(field, routes, 1), k < 3
   claim routes.size == 3
-  claim any first: Crossing, second: Crossing {
-    moves.toll(field, routes, first, second) == 2
-      and moves.haul(field, routes, first, second) == moves.load_of(field, routes[k])
+  claim any pounces: List<Crossing> {
+    moves.are_legal_pounces(field, pounces)
+      and moves.toll(routes, pounces) == 2
+      and moves.haul(field, routes, pounces) == moves.load_of(field, routes[k])
   }
 
   it_takes_three(field, routes, 1)
   one = weak_spot(field, routes[if k == 0 { 1 } else { 0 }])
   other = weak_spot(field, routes[if k == 2 { 1 } else { 2 }])
-  prove moves.haul(field, routes, one, other) >= 1
-  prove moves.toll(field, routes, one, other) == 2
+  may_strike_both(field, routes, 1, one, other)
+  prove moves.toll(routes, both(one, other)) == 2
 }
