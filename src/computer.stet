@@ -6,7 +6,7 @@ import ./field { Field }
 import ./game { Game }
 import ./grid { Crossing }
 import ./moves { Route }
-import ./reckoning
+import ./replies
 import ./strategy { Planner, Stakes }
 
 part proofs/computer
@@ -103,7 +103,7 @@ fn least_load(state: Game, sure_food: Int?) -> Int {
   if needed <= 0 { return 0 }
   is_in_reach = match sure_food {
     some(food) => endgame.can_safely_carry(state.field, food, needed)
-    none => moves.outcome(state.field, reckoning.best_reply(state.field, []), []).food >= needed
+    none => moves.outcome(state.field, replies.richest_past(state.field, []), []).food >= needed
   }
 
   if is_in_reach { needed } else { 0 }

@@ -4,7 +4,7 @@ import ./field { Field, Food }
 import ./game { Game }
 import ./grid { Crossing }
 import ./moves { Route }
-import ./reckoning
+import ./replies
 import ./routing { Trail }
 
 part proofs/endgame
@@ -116,7 +116,7 @@ pub fn escape_from(state: Game, pounces: List<Crossing>) -> List<Route>? {
   claim (result is none) == state.is_certain_owl_win(pounces)
   claim if result is some(routes) { moves.are_legal_routes(state.field, routes) }
 
-  routes = reckoning.best_reply(state.field, pounces)
+  routes = replies.richest_past(state.field, pounces)
   if gets_through(state, routes, pounces) { routes } else { none }
 }
 

@@ -1,5 +1,5 @@
 // Why no legal routes could expect more than the best sensible ones, picked a forager at a time.
-part of reckoning
+part of replies
 
 spec fn times_caught(route: [Crossing], plan: [List<Crossing>]) -> Int {
   opaque
