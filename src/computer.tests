@@ -332,7 +332,7 @@ fn safe_moves(state: Game) -> List<List<Route>> {
   var teams: List<List<routing.Trail>> = [[]]
   for trail in routing.sensible_trails(state.field) {
     teams += teams
-      .filter(team => team.size < 3 and team.all(other => endgame.are_separate(trail, other)))
+      .filter(team => team.size < 3 and team.all(other => routing.are_separate(trail, other)))
       .map(team => team + [trail])
   }
 

@@ -5,7 +5,7 @@ import ./game { Game }
 import ./grid { Crossing }
 import ./moves { Route }
 import ./replies
-import ./routing { Trail }
+import ./routing { Trail, are_separate }
 
 part proofs/endgame
 
@@ -22,7 +22,7 @@ pub fn sure_routes(field: Field, food_needed: Int, loads: [Int; 3] = [0; 3]) -> 
     }
   }
 
-  trails = trails_to_food(field, food_needed)
+  trails = routing.trails_to_food(field, food_needed)
   firsts = fetching(field, trails, loads[0])
   seconds = fetching(field, trails, loads[1])
   thirds = fetching(field, trails, loads[2])
@@ -56,23 +56,12 @@ pub fn can_safely_carry(field: Field, food_needed: Int, least_load: Int) -> Bool
   }))
 }
 
-// The sensible trails whose load is at least this much food.
-pub fn trails_to_food(field: Field, food: Int) -> List<Trail> {
-  claim every trail in result { trail.fetches(field, food) }
-
-  fetching(field, routing.sensible_trails(field), food)
-}
-
 fn fetching(field: Field, trails: [Trail], food: Int) -> List<Trail> {
   claim every trail in result {
     trails.has(trail) and moves.load_of(field, trail.route) >= food
   }
 
-  trails.filter(trail => field.patches[moves.destination(trail.route)].food.load >= food)
-}
-
-pub fn are_separate(a: Trail, b: Trail) -> Bool {
-  not a.exposed.meets(b.exposed) and moves.destination(a.route) != moves.destination(b.route)
+  trails.filter(trail => moves.load_from(field, trail.route) >= food)
 }
 
 spec fn are_three_separate(a: Trail, b: Trail, c: Trail) -> Bool {

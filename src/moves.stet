@@ -46,6 +46,9 @@ pub BadPounces is Shown {
 
 pub fn destination(route: Route) -> Crossing { route[route.size - 1] }
 
+// What a forager brings home by this route, which has to end at a patch.
+pub fn load_from(field: Field, route: Route) -> Int { field.patches[destination(route)].food.load }
+
 pub fn Trip.delivery(self) -> Int {
   claim result == if @caught_at is not none { 0 } else { @food.load }
   claim if @caught_at is none {

@@ -25,10 +25,6 @@ pub spec fn catches_for_pounces(pounces: [Crossing], plan: [List<Route>]) -> Int
   plan.sum(routes => moves.toll(routes, pounces))
 }
 
-fn load_from(field: Field, route: Route) -> Int {
-  field.patches[moves.destination(route)].food.load
-}
-
 // What one forager could expect.
 data Prospect { route: Route, food: Int, catches: Int }
 
@@ -47,7 +43,7 @@ fn prospects(field: Field, routes: [Route], plan: [List<Crossing>]) -> List<Pros
     prove every i, covered in ambushes { covered.meets(walked) == is_caught(route, plan[i]) }
     prove catches == times_caught(route, plan)
     proof a_load_for_each_escape(field, route, plan)
-    Prospect { route, food: load_from(field, route) * (plan.size - catches), catches }
+    Prospect { route, food: moves.load_from(field, route) * (plan.size - catches), catches }
   })
 }
 
@@ -157,7 +153,7 @@ data Quarry { walked: Footprint, load: Int }
 fn quarry_on(field: Field, routes: [Route]) -> List<Quarry> {
   claim stands_for(result, field, routes)
 
-  routes.map(route => Quarry { walked: Footprint.of(route), load: load_from(field, route) })
+  routes.map(route => Quarry { walked: Footprint.of(route), load: moves.load_from(field, route) })
 }
 
 // What each of the owl's moves comes to over the plan.

@@ -39,6 +39,11 @@ pub spec fn Trail.is_as_safe_as(self, route: [Crossing]) -> Bool {
   }
 }
 
+// They go to different patches, and no pounce could catch the foragers on both.
+pub fn are_separate(a: Trail, b: Trail) -> Bool {
+  not a.exposed.meets(b.exposed) and moves.destination(a.route) != moves.destination(b.route)
+}
+
 // Leads from the nest through each stop in turn, and never doubles back. It takes the shortest way
 // to each that leaves a way through the rest.
 pub fn route_through(field: Field, stops: [Crossing]) -> Route {
@@ -151,4 +156,11 @@ pub simd fn sensible_trails(field: Field) -> List<Trail> {
 
   trails.retain(trail => field.patches.has(moves.destination(trail.route)))
   trails
+}
+
+// The sensible trails whose load is at least this much food.
+pub fn trails_to_food(field: Field, food: Int) -> List<Trail> {
+  claim every trail in result { trail.fetches(field, food) }
+
+  sensible_trails(field).filter(trail => moves.load_from(field, trail.route) >= food)
 }

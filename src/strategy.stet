@@ -85,7 +85,7 @@ pub fn Planner.new(field: Field, stakes: Stakes, edit rng: Rng) -> Planner {
 }
 
 pub fn Planner.unshuffled(field: Field, stakes: Stakes) -> Planner {
-  trails = endgame.trails_to_food(field, stakes.sure_food else 0)
+  trails = routing.trails_to_food(field, stakes.sure_food else 0)
   var targets = List<Target>()
   for site, patch in field.patches {
     errands = trails

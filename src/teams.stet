@@ -1,10 +1,9 @@
 // Picks the best foragers who carry enough between them, and the best three of whom no pounce could
 // catch two. There can be billions of such teams, and a plan needs a thousand picks, so it searches
 // for those by branch and bound.
-import ./endgame { are_separate }
 import ./grid { Crossing, Footprint }
 import ./moves
-import ./routing { Trail }
+import ./routing { Trail, are_separate }
 
 pub data Forager { trail: Frozen<Trail>, load: Int, gain: Int, score: Int }
 
