@@ -102,7 +102,7 @@ fn least_load(state: Game, sure_food: Int?) -> Int {
   needed = state.food_to_keep_hope()
   if needed <= 0 { return 0 }
   is_in_reach = match sure_food {
-    some(food) => endgame.can_safely_carry(state.field, food, needed)
+    some(food) => endgame.sure_routes(state.field, food, needed) is not none
     none => moves.outcome(state.field, replies.richest_past(state.field, []), []).food >= needed
   }
 

@@ -9,83 +9,75 @@ import ./routing { Trail, are_separate }
 
 part proofs/endgame
 
+// Routes that bring home `sure_food` wherever the owl pounces, and `least_haul` if it misses.
+//
 // Every route has a crossing that the owl can strike, so its two pounces can stop any two of the
 // three foragers. The food is therefore certain just when each of the three loads would be enough
-// by itself, and no pounce could catch two foragers. `loads` can ask more of each forager in turn.
-pub fn sure_routes(field: Field, food_needed: Int, loads: [Int; 3] = [0; 3]) -> List<Route>? {
-  require food_needed >= 1
+// by itself, and no pounce could catch two foragers.
+pub fn sure_routes(field: Field, sure_food: Int, least_haul: Int = 0) -> List<Route>? {
+  require sure_food >= 1
   claim match result {
-    some(routes) =>
-      moves.are_sure_to_deliver(field, routes, food_needed) and fetch(field, routes, loads)
+    some(routes) => moves.are_sure_to_deliver(field, routes, sure_food)
+      and moves.full_haul(field, routes) >= least_haul
     none => every routes: List<Route> {
-      not (moves.are_sure_to_deliver(field, routes, food_needed) and fetch(field, routes, loads))
+      not moves.are_sure_to_deliver(field, routes, sure_food)
+        or moves.full_haul(field, routes) < least_haul
     }
   }
 
-  trails = routing.trails_to_food(field, food_needed)
-  firsts = fetching(field, trails, loads[0])
-  seconds = fetching(field, trails, loads[1])
-  thirds = fetching(field, trails, loads[2])
-  (a, b, c) = three_separate(firsts, seconds, thirds) else {
-    proof no_other_routes_deliver(field, firsts, seconds, thirds, food_needed, loads)
+  // It would only slow the search to try a load that falls short even beside two of the richest.
+  least_load = max(sure_food, least_haul - 2 * Food.berries.load)
+  trails = routing.trails_to_food(field, least_load)
+  (a, b, c) = find_team(field, trails, least_haul) else {
+    proof no_other_routes_deliver(field, trails, sure_food, least_haul)
     return none
   }
 
-  prove trails.has(a) and trails.has(b) and trails.has(c)
-  proof separate_trails_deliver(field, a, b, c, food_needed)
+  proof separate_trails_deliver(field, a, b, c, sure_food)
   [a.route, b.route, c.route]
 }
 
-// Whether any routes that are sure of this much food have loads that add up to `least_load`.
-pub fn can_safely_carry(field: Field, food_needed: Int, least_load: Int) -> Bool {
-  require food_needed >= 1
-  claim result == any routes: List<Route> {
-    moves.are_sure_to_deliver(field, routes, food_needed)
-      and moves.full_haul(field, routes) >= least_load
-  }
-
-  prove every routes: List<Route> {
-    if moves.are_sure_to_deliver(field, routes, food_needed) { are_three_loads(field, routes) }
-  } by {
-    three_loads(field, routes, food_needed)
-  }
-
-  Food.all.any(first => Food.all.any(second => {
-    loads = [first.load, second.load, least_load - first.load - second.load]
-    sure_routes(field, food_needed, loads) is not none
-  }))
+// The three trails are separate, and their loads add up to `least_haul` or more.
+spec fn is_team(field: Field, a: Trail, b: Trail, c: Trail, least_haul: Int) -> Bool {
+  are_separate(a, b)
+    and are_separate(a, c)
+    and are_separate(b, c)
+    and moves.load_of(field, a.route)
+        + moves.load_of(field, b.route)
+        + moves.load_of(field, c.route)
+      >= least_haul
 }
 
-fn fetching(field: Field, trails: [Trail], food: Int) -> List<Trail> {
-  claim every trail in result {
-    trails.has(trail) and moves.load_of(field, trail.route) >= food
+spec fn is_in_no_team(field: Field, a: Trail, trails: [Trail], least_haul: Int) -> Bool {
+  every b in trails {
+    every c in trails { not is_team(field, a, b, c, least_haul) }
   }
-
-  trails.filter(trail => moves.load_from(field, trail.route) >= food)
 }
 
-spec fn are_three_separate(a: Trail, b: Trail, c: Trail) -> Bool {
-  are_separate(a, b) and are_separate(a, c) and are_separate(b, c)
-}
-
-// Takes one trail from each list.
-fn three_separate(firsts: [Trail], seconds: [Trail], thirds: [Trail]) -> (Trail, Trail, Trail)? {
+fn find_team(field: Field, trails: [Trail], least_haul: Int) -> (Trail, Trail, Trail)? {
+  proved require every trail in trails { field.patches.has(moves.destination(trail.route)) }
   claim match result {
     some((a, b, c)) =>
-      firsts.has(a) and seconds.has(b) and thirds.has(c) and are_three_separate(a, b, c)
-    none => every a in firsts {
-      every b in seconds {
-        every c in thirds { not are_three_separate(a, b, c) }
-      }
-    }
+      trails.has(a) and trails.has(b) and trails.has(c) and is_team(field, a, b, c, least_haul)
+    none => every a in trails { is_in_no_team(field, a, trails, least_haul) }
   }
 
-  for first in firsts {
-    others = thirds.filter(trail => are_separate(first, trail))
-    for second in seconds {
-      if not are_separate(first, second) { continue }
-      third = others.first_where(trail => are_separate(second, trail)) else continue
-      return (first, second, third)
+  for i, first in trails {
+    invariant every a in trails[..i] { is_in_no_team(field, a, trails, least_haul) }
+
+    others = trails.filter(trail => are_separate(first, trail))
+    for j, second in others {
+      invariant every b in others[..j] {
+        every c in others { not is_team(field, first, b, c, least_haul) }
+      }
+
+      carried = moves.load_from(field, first.route) + moves.load_from(field, second.route)
+      for third in others {
+        if are_separate(second, third)
+            and carried + moves.load_from(field, third.route) >= least_haul {
+          return (first, second, third)
+        }
+      }
     }
   }
 

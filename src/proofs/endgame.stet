@@ -69,23 +69,6 @@ proof fn it_takes_three(field: Field, routes: [Route], food: Int) {
   may_strike_both(field, routes, food, weak_spot(field, routes[0]), weak_spot(field, last))
 }
 
-spec fn are_three_loads(field: Field, routes: [Route]) -> Bool {
-  routes.size == 3
-    and moves.full_haul(field, routes)
-      == moves.load_of(field, routes[0])
-        + moves.load_of(field, routes[1])
-        + moves.load_of(field, routes[2])
-    and any food in Food.all { food.load == moves.load_of(field, routes[0]) }
-    and any food in Food.all { food.load == moves.load_of(field, routes[1]) }
-}
-
-proof fn three_loads(field: Field, routes: [Route], food: Int) {
-  require food >= 1, moves.are_sure_to_deliver(field, routes, food)
-  claim are_three_loads(field, routes)
-
-  it_takes_three(field, routes, food)
-}
-
 // The owl can stop foragers i and j, so k's load has to be enough. If one pounce could stop them
 // both, the other would stop k.
 proof fn any_one_may_be_left(field: Field, routes: [Route], food: Int, i: Size, j: Size, k: Size) {
@@ -111,13 +94,6 @@ proof fn stay_separate(field: Field, first: Route, second: Route, a: Trail, b: T
   claim are_separate(a, b)
 }
 
-// If there are three routes, their loads are at least these.
-spec fn fetch(field: Field, routes: [Route], loads: [Int; 3]) -> Bool {
-  if routes.size == 3 {
-    every i in 0..3 { moves.load_of(field, routes[i]) >= loads[i] }
-  }
-}
-
 // The trails can stand in for any route whose load is at least this much food.
 spec fn stand_in(field: Field, trails: [Trail], food: Int) -> Bool {
   every trail in trails { trail.is_true_to(field) } and every route: Route {
@@ -128,41 +104,28 @@ spec fn stand_in(field: Field, trails: [Trail], food: Int) -> Bool {
 }
 
 // Routes that are sure to deliver would still be with a sensible trail in place of each.
-proof fn no_other_routes_deliver(
-  field: Field,
-  firsts: [Trail],
-  seconds: [Trail],
-  thirds: [Trail],
-  food: Int,
-  loads: [Int; 3],
-) {
-  require food >= 1
-  require stand_in(field, firsts, max(food, loads[0]))
-  require stand_in(field, seconds, max(food, loads[1]))
-  require stand_in(field, thirds, max(food, loads[2]))
-  require every a in firsts {
-    every b in seconds {
-      every c in thirds { not are_three_separate(a, b, c) }
-    }
-  }
-
+proof fn no_other_routes_deliver(field: Field, trails: [Trail], food: Int, least_haul: Int) {
+  require food >= 1, stand_in(field, trails, max(food, least_haul - 2 * Food.berries.load))
+  require every a in trails { is_in_no_team(field, a, trails, least_haul) }
   claim every routes: List<Route> {
-    not (moves.are_sure_to_deliver(field, routes, food) and fetch(field, routes, loads))
+    not moves.are_sure_to_deliver(field, routes, food)
+      or moves.full_haul(field, routes) < least_haul
   } by {
-    if moves.are_sure_to_deliver(field, routes, food) and fetch(field, routes, loads) {
+    if moves.are_sure_to_deliver(field, routes, food)
+        and moves.full_haul(field, routes) >= least_haul {
       it_takes_three(field, routes, food)
       any_one_may_be_left(field, routes, food, 0, 1, 2)
       any_one_may_be_left(field, routes, food, 0, 2, 1)
       any_one_may_be_left(field, routes, food, 1, 2, 0)
 
       // The three trails are as separate as the routes, so the search would have found them.
-      if firsts.first_where(trail => trail.is_as_safe_as(routes[0])) is some(a)
-          and seconds.first_where(trail => trail.is_as_safe_as(routes[1])) is some(b)
-          and thirds.first_where(trail => trail.is_as_safe_as(routes[2])) is some(c) {
+      if trails.first_where(trail => trail.is_as_safe_as(routes[0])) is some(a)
+          and trails.first_where(trail => trail.is_as_safe_as(routes[1])) is some(b)
+          and trails.first_where(trail => trail.is_as_safe_as(routes[2])) is some(c) {
         stay_separate(field, routes[0], routes[1], a, b)
         stay_separate(field, routes[0], routes[2], a, c)
         stay_separate(field, routes[1], routes[2], b, c)
-        prove are_three_separate(a, b, c)
+        prove is_team(field, a, b, c, least_haul)
       }
     }
   }
