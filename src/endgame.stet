@@ -122,13 +122,8 @@ pub fn winning_pounces(state: Game) -> List<Crossing>? {
   none
 }
 
-// Whether some pounces would bring the owl to its goal, and leave the lemmings short of theirs.
 pub fn risks_the_last_catch(state: Game, routes: [Route]) -> Bool {
-  claim result == any pounces: List<Crossing> {
-    moves.are_legal_pounces(state.field, pounces)
-      and state.catches() + moves.toll(routes, pounces) >= 12
-      and state.deliveries() + moves.haul(state.field, routes, pounces) < 70
-  }
+  claim result == state.may_lose_to_the_last_catch(routes)
 
   catches_needed = game.catches_to_win - state.catches()
   food_needed = game.winter_food - state.deliveries()

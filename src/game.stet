@@ -189,6 +189,15 @@ pub spec fn Game.gives_up_needlessly(self, routes: [Route]) -> Bool {
   }
 }
 
+// Some pounces would bring the owl to its goal, and leave the lemmings short of theirs.
+pub spec fn Game.may_lose_to_the_last_catch(self, routes: [Route]) -> Bool {
+  any pounces: List<Crossing> {
+    moves.are_legal_pounces(@field, pounces)
+      and @catches() + moves.toll(routes, pounces) >= 12
+      and @deliveries() + moves.haul(@field, routes, pounces) < 70
+  }
+}
+
 // The pounces are legal, and the owl wins tonight whatever legal routes are sent, or if none are.
 pub spec fn Game.is_certain_owl_win(self, pounces: [Crossing]) -> Bool {
   opaque

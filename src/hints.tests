@@ -16,7 +16,7 @@ test "with every tunnel dug, hinted routes read back as just those routes" {
   ground = fully_dug(tundra.new_field(edit rng))
   state = Game.new(ground)
   for move in Set.of(routes(state, Dice.new(1, 1)).plan).keys().first_items(20) {
-    printed = report.routes_hint(state, Choice { move, plan: [move] })
+    printed = report.routes_hint(state, Hint { move, plan: [move], remark: none })
     :send(plan) =
       commands.parse(printed.lines()[0].trim_prefix("Hint: ")) else panic("food is in reach")
     expect commands.parse_plan(plan).map(stops => routing.route_through(ground, stops)) == move

@@ -104,7 +104,7 @@ pub fn ask_pounces(state: Game, dice: Dice) -> List<Crossing> {
         Console.print("{fault}")
       }
       :pass => return []
-      :hint => Console.print(report.pounces_hint(state, hints.pounces(state, dice)))
+      :hint => Console.print(report.pounces_hint(hints.pounces(state, dice)))
       else => Console.print("An owl can only pounce or pass.")
     }
   }

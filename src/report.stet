@@ -1,10 +1,9 @@
 // Puts the state of the game, and each night's results, into words.
 import ./chart
-import ./computer { Assurance, Choice }
-import ./endgame
 import ./game { Ending, Game, Night, Side }
 import ./grid { Crossing }
 import ./habits
+import ./hints { Hint, Remark }
 import ./moves { Route, Trip }
 import ./reckoning { Outlook, Reckoning }
 
@@ -123,32 +122,25 @@ fn pounce_command(pounces: [Crossing]) -> Text {
 
 pub fn stretch_hint(stretch: List<Crossing>?) -> Text { "Hint: {dig_command(stretch)}" }
 
-table promise_of(assurance: Assurance) -> Str {
-  :certain_win => "That wins wherever the owl pounces."
-  :safety      => "That's safe tonight wherever the owl pounces."
-}
-
-pub fn routes_hint(state: Game, hint: Choice<List<Route>>) -> Text {
+pub fn routes_hint(state: Game, hint: Hint<List<Route>>) -> Text {
   walked = hint.plan.map(routes => moves.exposed_crossings(state.field, routes))
-  text = drawn_hint(send_command(hint.move), walked)
-  if endgame.risks_the_last_catch(state, hint.move) {
-    return "{text}\nCareful: the owl could win tonight with its twelfth catch."
-  }
-
-  assurance = computer.assurance(state) else return text
-  "{text}\n{promise_of(assurance)}"
+  drawn_hint(send_command(hint.move), walked, hint.remark)
 }
 
-pub fn pounces_hint(state: Game, hint: Choice<List<Crossing>>) -> Text {
-  proved require moves.are_legal_pounces(state.field, hint.move)
-
-  text = drawn_hint(pounce_command(hint.move), hint.plan)
-  if endgame.escape_from(state, hint.move) is not none { return text }
-  "{text}\nThat wins wherever the foragers go."
+pub fn pounces_hint(hint: Hint<List<Crossing>>) -> Text {
+  drawn_hint(pounce_command(hint.move), hint.plan, hint.remark)
 }
 
-fn drawn_hint(command: Str, plan: [List<Crossing>]) -> Text {
-  "Hint: {command}\nThe hint's odds: {chances(plan)}"
+fn drawn_hint(command: Str, plan: [List<Crossing>], remark: Remark?) -> Text {
+  text = "Hint: {command}\nThe hint's odds: {chances(plan)}"
+  if remark is some(found) { "{text}\n{words_for(found)}" } else { text }
+}
+
+table words_for(remark: Remark) -> Str {
+  :certain_win        => "That wins wherever the owl pounces."
+  :safety             => "That's safe tonight wherever the owl pounces."
+  :risk_of_last_catch => "Careful: the owl could win tonight with its twelfth catch."
+  :certain_owl_win    => "That wins wherever the foragers go."
 }
 
 fn figure(tenths: Int) -> Text { "{tenths / 10}.{tenths % 10}" }
