@@ -6,10 +6,8 @@ import ./field { Field }
 import ./game { Game }
 import ./grid { Crossing }
 import ./moves { Route }
-import ./replies
-import ./strategy { Planner, Stakes }
-
-part proofs/computer
+import ./priorities
+import ./strategy { Demands, Planner, Stakes }
 
 const planning_rounds = 1000
 
@@ -59,56 +57,6 @@ pub fn choose_pounces(state: Game, edit rng: Rng) -> Choice<List<Crossing>> {
   draw(plan, edit rng)
 }
 
-// On a lean night with a safe move but no certain win, the safe moves are those that are sure to
-// bring home this much food. The owl can always catch two of their foragers, and never all three.
-// Returns none on a night that isn't lean, or has no such move.
-fn safe_haul(state: Game) -> Int? {
-  require state.deliveries() < game.winter_food
-  claim if result is some(food) {
-    state.store < state.meals_due()
-      and any routes: List<Route> { state.is_safe(routes) }
-      and every routes: List<Route> {
-        if moves.are_sure_to_deliver(state.field, routes, food) { state.is_safe(routes) }
-      }
-  }
-
-  claim every routes: List<Route> {
-    if state.store < state.meals_due() and state.is_safe(routes) {
-      state.is_certain_win(routes)
-        or (result is some(food) and moves.are_sure_to_deliver(state.field, routes, food))
-    }
-  } by {
-    a_safe_move_is_sure(state, routes)
-  }
-
-  if state.is_last_night() { return none }  // A meal wouldn't stop the thaw.
-  shortfall = state.meals_due() - state.store
-  if shortfall <= 0 or state.catches() + moves.max_pounces >= game.catches_to_win { return none }
-  if endgame.sure_routes(state.field, shortfall) is none { none } else { shortfall }
-}
-
-// What tonight's loads have to add up to, for the lemmings not to give up. It's 0 if staying home
-// would do, or if they have to give up anyway, as they may to be sure of `sure_food`.
-fn least_load(state: Game, sure_food: Int?) -> Int {
-  claim every routes: List<Route>, others: List<Route> {
-    if moves.full_haul(state.field, routes) >= result and state.gives_up(routes) {
-      state.gives_up(others) or not match sure_food {
-        some(food) => moves.are_sure_to_deliver(state.field, others, food)
-        none => moves.are_legal_routes(state.field, others)
-      }
-    }
-  }
-
-  needed = state.food_to_keep_hope()
-  if needed <= 0 { return 0 }
-  is_in_reach = match sure_food {
-    some(food) => endgame.sure_routes(state.field, food, needed) is not none
-    none => moves.outcome(state.field, replies.richest_past(state.field, []), []).food >= needed
-  }
-
-  if is_in_reach { needed } else { 0 }
-}
-
 pub fn choose_routes(state: Game, edit rng: Rng) -> Choice<List<Route>> {
   claim every routes in result.plan { moves.are_legal_routes(state.field, routes) }
   claim every routes in result.plan { not state.passes_up_a_win(routes) }
@@ -116,38 +64,30 @@ pub fn choose_routes(state: Game, edit rng: Rng) -> Choice<List<Route>> {
   claim every routes in result.plan { not state.gives_up_needlessly(routes) }
   claim result.plan.has(result.move)
 
-  if endgame.sure_routes(state.field, stakes(state).food_needed) is some(routes) {
-    return draw([routes], edit rng)
+  sure_food: Int? = match priorities.assurance(state) {
+    some(:certain_win(routes)) => return draw([routes], edit rng)
+    some(:safety(food)) => food
+    none => none
   }
 
-  sure_food = safe_haul(state)
-  tonight = Stakes { ..stakes(state), sure_food, least_load: least_load(state, sure_food) }
-  var planner = Planner.new(state.field, tonight, edit rng)
+  demands = Demands { sure_food, least_haul: priorities.least_haul(state, sure_food) }
+  var planner = Planner.new(state.field, stakes(state), edit rng, demands)
+
+  // Without these steps, the proof is slow.
+  prove every routes: List<Route> { not state.is_certain_win(routes) }
+  prove every routes: List<Route> {
+    if planner.allows(routes) { not state.passes_up_safety(routes) }
+  }
+
+  prove every routes: List<Route> {
+    if planner.allows(routes) { not state.gives_up_needlessly(routes) }
+  }
+
   var plan = planner.plan(planning_rounds).routes
   for night in state.nights { planner.expect_pounces(night.pounces, rounds_per_past_night) }
 
   plan.grow_by(state.nights.size * rounds_per_past_night, planner.best_routes())
   draw(plan, edit rng)
-}
-
-pub type Assurance = certain_win | safety
-
-// What every move in the lemmings' plan for tonight is sure of, wherever the owl pounces.
-pub fn assurance(state: Game) -> Assurance? {
-  claim every routes: List<Route> {
-    if not state.passes_up_a_win(routes) {
-      (result == :certain_win) == state.is_certain_win(routes)
-    }
-  }
-
-  claim every routes: List<Route> {
-    if result != :certain_win and not state.passes_up_safety(routes) {
-      (result == :safety) == (state.store < state.meals_due() and state.is_safe(routes))
-    }
-  }
-
-  if endgame.sure_routes(state.field, stakes(state).food_needed) is not none { return :certain_win }
-  if safe_haul(state) is none { none } else { :safety }
 }
 
 // The legal stretches that join a patch to the network with at most one bend.

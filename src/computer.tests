@@ -262,7 +262,7 @@ test "on a safe route that the owl would always strike, the forager still goes f
 
 test "a night is lean just when the store holds less than this game's meal" (meal: game.Meal) {
   state = game_after(four_spokes(), [("e1", ""), ("", "")], meal)
-  expect state.store == 4 and (assurance(state) == :safety) == (meal > 4)
+  expect state.store == 4 and (priorities.assurance(state) is some(:safety(_))) == (meal > 4)
 }
 
 test "a certain meal is safe on the eleventh night, but not at the thaw" {
@@ -270,12 +270,12 @@ test "a certain meal is safe on the eleventh night, but not at the thaw" {
   while state.tonight() < 11 { state.play_night([], []) }
 
   var rng = random.new(1)
-  expect state.store == 0 and assurance(state) == :safety
+  expect state.store == 0 and priorities.assurance(state) is some(:safety(_))
   expect survives_every_ambush(state, choose_routes(state, edit rng).move)
 
   state.play_night([line("e3 b3")], [])
   expect state.store == 1 and endgame.sure_routes(state.field, 2) is not none
-  expect assurance(state) is none
+  expect priorities.assurance(state) is none
 }
 
 test "a store that's swollen by smaller meals doesn't change the lemmings' plan" {

@@ -6,6 +6,7 @@ import ./endgame
 import ./game { Game }
 import ./grid { Crossing }
 import ./moves { Route }
+import ./priorities
 
 // The random numbers for one night's hints. They're never those that the computer plays by.
 pub type Dice { rng: Rng }
@@ -50,9 +51,9 @@ pub fn routes(state: Game, dice: Dice) -> Hint<List<Route>> uses nothing {
 // Takes routes from the lemmings' plan, all of which have tonight's assurance.
 fn remark_on_routes(state: Game, planned: [Route]) -> Remark? {
   if endgame.risks_the_last_catch(state, planned) { return :risk_of_last_catch }
-  match try computer.assurance(state) {
-    :certain_win => :certain_win
-    :safety => :safety
+  match try priorities.assurance(state) {
+    :certain_win(_) => :certain_win
+    :safety(_) => :safety
   }
 }
 

@@ -114,6 +114,7 @@ pub fn exposed_crossings(field: Field, routes: [Route]) -> List<Crossing> {
   routes.flat_map(route => route.filter(crossing => not field.is_sheltered(crossing)))
 }
 
+// A load is one forager's food, and a haul is the whole team's.
 pub spec fn load_of(field: Field, route: Route) -> Int {
   field.patches.get(route[route.size - 1])?.food.load else 0
 }

@@ -13,14 +13,18 @@ import ./teams { Forager }
 const rounds_per_guess = 10
 
 // The lemmings score the food that they bring home, less `life_cost` for each forager that's
-// caught. The owl wants that score low. With `sure_food`, the lemmings make only moves that bring
-// that much home wherever it pounces. The loads of every move add up to `least_load` or more. There
-// has to be a move that meets both.
-pub data Stakes { food_needed: Int, life_cost: Int, sure_food: Int? = none, least_load: Int = 0 }
+// caught. The owl wants that score low.
+pub data Stakes { food_needed: Int, life_cost: Int }
 
 // A load that wins the game is worth the whole winter's food, however little of it is needed.
 fn Stakes.gain(self, food: Food) -> Int {
   if food.load >= @food_needed { game.winter_food } else { food.load }
+}
+
+// What each of the lemmings' moves has to meet, whatever it scores. Some move has to meet both.
+pub data Demands {
+  sure_food: Int? = none,  // It brings this much home wherever the owl pounces.
+  least_haul: Int = 0,     // Its foragers' loads add up to this or more.
 }
 
 // A route that a forager could take. `hits` counts the owl's moves so far that would catch it.
@@ -36,12 +40,13 @@ data Ambush { pounces: List<Crossing>, covered: Footprint, spoils: Int = 0 }
 pub type Planner {
   pub readonly field: ProofOnly<Field>,
   stakes: Stakes,
+  demands: Demands,
   targets: List<Target>,
   ambushes: List<Ambush>,
   owl_moves: Int = 0,
 }
   claim every target in @targets {
-    every errand in target.errands { errand.trail.fetches(@field, @stakes.sure_food else 0) }
+    every errand in target.errands { errand.trail.fetches(@field, @demands.sure_food else 0) }
   }
   claim every target in @targets {
     every errand in target.errands { moves.destination(errand.trail.route) == target.site }
@@ -54,11 +59,11 @@ pub type Planner {
   }
   claim every ambush in @ambushes { moves.are_legal_pounces(@field, ambush.pounces) }
 
-// The routes are legal, and have the loads and the sure food that the stakes ask for.
+// The routes are legal, and meet the demands.
 pub spec fn Planner.allows(self, routes: [Route]) -> Bool {
   moves.are_legal_routes(@field, routes)
-    and moves.full_haul(@field, routes) >= @stakes.least_load
-    and if @stakes.sure_food is some(food) { moves.are_sure_to_deliver(@field, routes, food) }
+    and moves.full_haul(@field, routes) >= @demands.least_haul
+    and if @demands.sure_food is some(food) { moves.are_sure_to_deliver(@field, routes, food) }
 }
 
 pub data Plans {
@@ -67,25 +72,30 @@ pub data Plans {
   score: F64 = 0.0,  // The most that the lemmings can expect against the owl's plan.
 }
 
-pub fn Planner.new(field: Field, stakes: Stakes, edit rng: Rng) -> Planner {
+pub fn Planner.new(
+  field: Field,
+  stakes: Stakes,
+  edit rng: Rng,
+  demands: Demands = Demands {},
+) -> Planner {
   claim identical(result.field, field)
   claim every routes: List<Route> {
-    if result.allows(routes) and stakes.sure_food is some(food) {
+    if result.allows(routes) and demands.sure_food is some(food) {
       moves.are_sure_to_deliver(field, routes, food)
     }
   }
 
   claim every routes: List<Route> {
-    if result.allows(routes) { moves.full_haul(field, routes) >= stakes.least_load }
+    if result.allows(routes) { moves.full_haul(field, routes) >= demands.least_haul }
   }
 
-  var planner = Planner.unshuffled(field, stakes)
+  var planner = Planner.unshuffled(field, stakes, demands)
   planner.shuffle(edit rng)
   planner
 }
 
-pub fn Planner.unshuffled(field: Field, stakes: Stakes) -> Planner {
-  trails = routing.trails_to_food(field, stakes.sure_food else 0)
+pub fn Planner.unshuffled(field: Field, stakes: Stakes, demands: Demands = Demands {}) -> Planner {
+  trails = routing.trails_to_food(field, demands.sure_food else 0)
   var targets = List<Target>()
   for site, patch in field.patches {
     errands = trails
@@ -107,7 +117,7 @@ pub fn Planner.unshuffled(field: Field, stakes: Stakes) -> Planner {
 
   ambushes = combinations(worth_watching, min(moves.max_pounces, worth_watching.size))
     .map(pounces => Ambush { pounces, covered: Footprint.of(pounces) })
-  Planner { field: proof_only(field), stakes, targets, ambushes }
+  Planner { field: proof_only(field), stakes, demands, targets, ambushes }
 }
 
 // Ties go to whichever move comes first, so the moves are shuffled.
@@ -176,14 +186,14 @@ fn Planner.forager(self, target: Target, errand: Errand) -> Forager {
 fn Planner.best_foragers(self) -> List<Forager> {
   claim @allows(routes_of(result))
 
-  if @stakes.sure_food is none { @best_free_foragers() } else { @best_separate_foragers() }
+  if @demands.sure_food is none { @best_free_foragers() } else { @best_separate_foragers() }
 }
 
 // Foragers don't affect each other, so the best reply is the safest way to each of the best
 // patches.
 fn Planner.best_free_foragers(self) -> List<Forager> {
   claim moves.are_legal_routes(@field, routes_of(result))
-  claim moves.full_haul(@field, routes_of(result)) >= @stakes.least_load
+  claim moves.full_haul(@field, routes_of(result)) >= @demands.least_haul
 
   foragers = @targets.filter_map(target => {
     @forager(target, try target.errands.min_by(errand => errand.hits))
@@ -191,7 +201,7 @@ fn Planner.best_free_foragers(self) -> List<Forager> {
 
   prove teams.have_their_own_patches(foragers)
   prove every forager in foragers { forager.load == moves.load_of(@field, forager.trail.route) }
-  teams.best_free(foragers, @stakes.least_load) else panic("the stakes ask only for loads in reach")
+  teams.best_free(foragers, @demands.least_haul) else panic("only a haul in reach is demanded")
 }
 
 // Every errand's load is enough, so any three that are separate are sure to deliver.
@@ -199,14 +209,14 @@ fn Planner.best_separate_foragers(self) -> List<Forager> {
   claim @allows(routes_of(result))
 
   by_patch = @targets.map(target => target.errands.map(errand => @forager(target, errand)))
-  team = teams.best_separate(by_patch, @stakes.least_load)
-    else panic("the stakes ask only for food that can be sure")
+  team = teams.best_separate(by_patch, @demands.least_haul)
+    else panic("only food that can be sure is demanded")
   proof endgame.separate_trails_deliver(
     @field,
     team[0].trail,
     team[1].trail,
     team[2].trail,
-    @stakes.sure_food else 0,
+    @demands.sure_food else 0,
   )
   team
 }
@@ -227,7 +237,7 @@ pub fn Planner.plan(edit self, rounds: Int) -> Plans {
 
   // Sure food may need a route that the owl's plan always strikes, where all loads would tie.
   // Expecting it to pass once decides that for the richest.
-  if @stakes.sure_food is not none { @expect_pounces([], 1) }
+  if @demands.sure_food is not none { @expect_pounces([], 1) }
 
   var plans = Plans {}
   for round in 0..rounds {
@@ -242,7 +252,7 @@ pub fn Planner.plan(edit self, rounds: Int) -> Plans {
     // Foragers who have to go out may face pounces that stop them all. Every way would then tie,
     // and the plan would keep to one. So now and then they expect a guess along their latest
     // routes.
-    if @stakes.least_load > 0 and round % rounds_per_guess == 0 {
+    if @demands.least_haul > 0 and round % rounds_per_guess == 0 {
       @expect_pounces(routes.map(route => route[round / rounds_per_guess % route.size]), 1)
     }
 

@@ -3,13 +3,17 @@ import ./helpers { all_ambushes, at, four_spokes, line, nearest, places, small_f
 
 const stakes = Stakes { food_needed: 99, life_cost: 1 }
 
-fn planner_for(field: Field, night_stakes: Stakes = stakes) -> Planner {
+fn planner_for(
+  field: Field,
+  night_stakes: Stakes = stakes,
+  demands: Demands = Demands {},
+) -> Planner {
   var rng = random.new(1)
-  Planner.new(field, night_stakes, edit rng)
+  Planner.new(field, night_stakes, edit rng, demands)
 }
 
-fn plans_for(field: Field, night_stakes: Stakes = stakes) -> Plans {
-  var planner = planner_for(field, night_stakes)
+fn plans_for(field: Field, night_stakes: Stakes = stakes, demands: Demands = Demands {}) -> Plans {
+  var planner = planner_for(field, night_stakes, demands)
   planner.plan(1000)
 }
 
@@ -133,7 +137,7 @@ test "with food to be sure of, the reply is the best of the moves that bring it 
 
   food = each(4, 5)
   expected = ambushes.map(pounces => pounces.filter(crossing => not field.is_sheltered(crossing)))
-  var planner = planner_for(field, Stakes { ..stakes, sure_food: food })
+  var planner = planner_for(field, demands: Demands { sure_food: food })
   for pounces in expected { planner.expect_pounces(pounces, 1) }
 
   routes = routing.sensible_trails(field).map(trail => trail.route)
@@ -159,7 +163,7 @@ fn is_sure_of(food: Int, field: Field, routes: [Route]) -> Bool {
   }))
 }
 
-test "with a load to make up, the reply is the best of the moves that carry it" (
+test "with a haul to make up, the reply is the best of the moves that carry it" (
   ambushes: List<[Crossing; 2]>,
 ) {
   var field = Field.new(Map.of_pairs([
@@ -179,15 +183,15 @@ test "with a load to make up, the reply is the best of the moves that carry it" 
   exposed = moves.exposed_crossings(field, helpers.ways_to_food(field))
   expected = ambushes.map(aims => nearest(aims, exposed))
 
-  for least_load in 0..=19 {
-    var planner = planner_for(field, Stakes { ..stakes, least_load })
+  for least_haul in 0..=19 {
+    var planner = planner_for(field, demands: Demands { least_haul })
     for pounces in expected { planner.expect_pounces(pounces, 1) }
 
     reply = planner.best_routes()
     scores = teams
-      .filter(team => score_of(field, team, []) >= least_load)
+      .filter(team => score_of(field, team, []) >= least_haul)
       .map(team => expected.sum(pounces => score_of(field, team, pounces)))
-    expect score_of(field, reply, []) >= least_load
+    expect score_of(field, reply, []) >= least_haul
     expect scores.max() == expected.sum(pounces => score_of(field, reply, pounces))
   }
 }
@@ -196,7 +200,7 @@ test "a forager who has to go out varies its way, even if one pounce would cover
   var field = Field.new(Map.of_pairs([(at("a1"), Patch { food: :berries })]))
   for way in ["e3 a3 a1", "c3 c1 a1"] { field.dig(line(way)) }
 
-  plans = plans_for(field, Stakes { ..stakes, least_load: 1 })
+  plans = plans_for(field, demands: Demands { least_haul: 1 })
   expect plans.routes.all(routes => routes.size == 1)
   expect 400 <= plans.routes.count(routes => routes[0].has(at("a3"))) <= 600
 }

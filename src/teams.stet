@@ -11,7 +11,7 @@ fn Forager.site(self) -> Crossing { moves.destination(@trail.route) }
 
 fn score_of(team: [Forager]) -> Int { team.sum(forager => forager.score) }
 
-fn load_of(team: [Forager]) -> Int { team.sum(forager => forager.load) }
+fn haul_of(team: [Forager]) -> Int { team.sum(forager => forager.load) }
 
 pub spec fn have_their_own_patches(foragers: [Forager]) -> Bool {
   every i, forager in foragers {
@@ -19,22 +19,22 @@ pub spec fn have_their_own_patches(foragers: [Forager]) -> Bool {
   }
 }
 
-// The best `count` foragers whose loads add up to `least_load` or more. Takes them best first.
-fn best_carrying(ranked: [Forager], count: Size, least_load: Int) -> List<Forager>? {
+// The best `count` foragers whose loads add up to `least_haul` or more. Takes them best first.
+fn best_carrying(ranked: [Forager], count: Size, least_haul: Int) -> List<Forager>? {
   claim if result is some(team) {
     team.size == count
-      and team.sum(forager => forager.load) >= least_load
+      and team.sum(forager => forager.load) >= least_haul
       and every forager in team { ranked.has(forager) }
       and if have_their_own_patches(ranked) { have_their_own_patches(team) }
   }
 
   if ranked.size < count { return none }
-  if load_of(ranked[..count]) >= least_load { return copy ranked[..count] }
+  if haul_of(ranked[..count]) >= least_haul { return copy ranked[..count] }
   if count == 0 { return none }
 
-  without_first = best_carrying(ranked[1..], count, least_load)
+  without_first = best_carrying(ranked[1..], count, least_haul)
   rest =
-    best_carrying(ranked[1..], count - 1, least_load - ranked[0].load) else return without_first
+    best_carrying(ranked[1..], count - 1, least_haul - ranked[0].load) else return without_first
   with_first = [ranked[0]] + rest
   if without_first is some(team) and score_of(team) > score_of(with_first) {
     team
@@ -43,26 +43,26 @@ fn best_carrying(ranked: [Forager], count: Size, least_load: Int) -> List<Forage
   }
 }
 
-// Takes one forager for each patch. One who isn't worth the risk goes only to make up the load.
-pub fn best_free(take foragers: List<Forager>, least_load: Int) -> List<Forager>? {
+// Takes one forager for each patch. One who isn't worth the risk goes only to make up the haul.
+pub fn best_free(take foragers: List<Forager>, least_haul: Int) -> List<Forager>? {
   proved require have_their_own_patches(foragers)
   claim if result is some(team) {
     team.size <= 3
-      and team.sum(forager => forager.load) >= least_load
+      and team.sum(forager => forager.load) >= least_haul
       and every forager in team { (old foragers).has(forager) }
       and have_their_own_patches(team)
   }
 
   foragers.sort_by(forager => -forager.score)
   willing = min(foragers.count(forager => forager.score >= 0), moves.max_foragers)
-  if load_of(foragers[..willing]) >= least_load {
+  if haul_of(foragers[..willing]) >= least_haul {
     foragers.truncate(willing)
     return foragers
   }
 
   var options = List<List<Forager>>()
   for count in willing..=moves.max_foragers {
-    options.push(best_carrying(foragers, count, least_load) else continue)
+    options.push(best_carrying(foragers, count, least_haul) else continue)
   }
 
   options.max_by(team => score_of(team))
@@ -100,9 +100,9 @@ pub spec fn is_separate(team: [Forager]) -> Bool {
 fn Forager.rank(self) -> Int { @trail.route.size - @score * grid.width * grid.height }
 
 // Takes a list of foragers for each patch. Returns none if no three are separate, and carry
-// `least_load` between them.
-pub fn best_separate(take by_patch: List<List<Forager>>, least_load: Int) -> List<Forager>? {
-  claim if result is some(team) { team.sum(forager => forager.load) >= least_load }
+// `least_haul` between them.
+pub fn best_separate(take by_patch: List<List<Forager>>, least_haul: Int) -> List<Forager>? {
+  claim if result is some(team) { team.sum(forager => forager.load) >= least_haul }
   claim if result is some(team) {
     is_separate(team) and every forager in team {
       any group in old by_patch { group.has(forager) }
@@ -110,12 +110,12 @@ pub fn best_separate(take by_patch: List<List<Forager>>, least_load: Int) -> Lis
   }
 
   for edit group in by_patch { group.sort_by_int(forager => forager.rank()) }
-  best_above(Int.min_value(), by_patch.map(foragers => Queue { foragers }), least_load)
+  best_above(Int.min_value(), by_patch.map(foragers => Queue { foragers }), least_haul)
 }
 
 // The best separate team in the queues, if it scores more than `to_beat`.
-fn best_above(to_beat: Int, queues: [Queue], least_load: Int) -> List<Forager>? {
-  claim if result is some(team) { team.sum(forager => forager.load) >= least_load }
+fn best_above(to_beat: Int, queues: [Queue], least_haul: Int) -> List<Forager>? {
+  claim if result is some(team) { team.sum(forager => forager.load) >= least_haul }
   claim if result is some(team) {
     is_separate(team) and every forager in team {
       any queue in queues { queue.foragers.has(forager) }
@@ -126,7 +126,7 @@ fn best_above(to_beat: Int, queues: [Queue], least_load: Int) -> List<Forager>? 
   ranked = queues
     .filter(queue => not queue.foragers.is_empty())
     .sorted_by(queue => -queue.foragers[0].score)
-  leaders = try best_carrying(ranked.map(queue => queue.foragers[0]), 3, least_load)
+  leaders = try best_carrying(ranked.map(queue => queue.foragers[0]), 3, least_haul)
   if score_of(leaders) <= to_beat { return none }
   (clasher, crossing) = first_clash(leaders) else return leaders
   owner = ranked.find_where(queue => queue.foragers[0].site() == leaders[clasher].site())
@@ -135,7 +135,7 @@ fn best_above(to_beat: Int, queues: [Queue], least_load: Int) -> List<Forager>? 
   kept = best_above(
     to_beat,
     List.filled_by(ranked.size, i => ranked[i].narrowed(crossing, is_required: owner == i)),
-    least_load,
+    least_haul,
   )
   given_up = best_above(
     kept.map(team => score_of(team)) else to_beat,
@@ -144,7 +144,7 @@ fn best_above(to_beat: Int, queues: [Queue], least_load: Int) -> List<Forager>? 
     } else {
       ranked[i]
     }),
-    least_load,
+    least_haul,
   )
   given_up else kept
 }

@@ -2,13 +2,13 @@ import random
 import ./helpers { four_spokes, small_field }
 import ./moves
 
-type Load = Int where 0 <= it <= 21
+type Haul = Int where 0 <= it <= 21
 
 test "the team scores as much as the best of all separate teams that carry enough" (
   has_spokes: Bool,
   corners: [Crossing; 6],
   collapsed: [Crossing; 2],
-  least_load: Load,
+  least_haul: Haul,
   seed: Int,
 ) {
   var field = if has_spokes { four_spokes() } else { small_field() }, rng = random.new(seed)
@@ -27,7 +27,7 @@ test "the team scores as much as the best of all separate teams that carry enoug
     others = foragers[..i].filter(other => are_separate(a.trail, other.trail))
     for j, b in others {
       for c in others[..j] {
-        if are_separate(b.trail, c.trail) and a.load + b.load + c.load >= least_load {
+        if are_separate(b.trail, c.trail) and a.load + b.load + c.load >= least_haul {
           scores.push(a.score + b.score + c.score)
         }
       }
@@ -38,5 +38,5 @@ test "the team scores as much as the best of all separate teams that carry enoug
     foragers.filter(forager => moves.destination(forager.trail.route) == site)
   })
 
-  expect best_separate(by_patch, least_load).map(team => score_of(team)) == scores.max()
+  expect best_separate(by_patch, least_haul).map(team => score_of(team)) == scores.max()
 }

@@ -1,6 +1,6 @@
 // Why a lean night's only safe moves are its certain wins, and its certain meals if two catches can
 // be spared and there's another night to come.
-part of computer
+part of priorities
 
 proof fn a_safe_move_is_sure(state: Game, routes: [Route]) {
   require state.store < state.meals_due(), state.deliveries() < 70, state.is_safe(routes)
