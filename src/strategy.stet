@@ -10,6 +10,8 @@ import ./moves { Route, Trip }
 import ./routing { Trail }
 import ./teams { Forager }
 
+// How often foragers who have to go out expect a guess (see `keep_routes_varied`). The owl's real
+// replies should still decide the plan wherever the routes don't tie, so guesses are rare.
 const rounds_per_guess = 10
 
 // The lemmings score the food that they bring home, less `life_cost` for each forager that's
@@ -43,7 +45,7 @@ pub type Planner {
   demands: Demands,
   targets: List<Target>,
   ambushes: List<Ambush>,
-  owl_moves: Int = 0,
+  owl_moves: Int,  // How many the lemmings have come to expect.
 }
   claim every target in @targets {
     every errand in target.errands { errand.trail.fetches(@field, @demands.sure_food else 0) }
@@ -117,7 +119,11 @@ pub fn Planner.unshuffled(field: Field, stakes: Stakes, demands: Demands = Deman
 
   ambushes = combinations(worth_watching, min(moves.max_pounces, worth_watching.size))
     .map(pounces => Ambush { pounces, covered: Footprint.of(pounces) })
-  Planner { field: proof_only(field), stakes, demands, targets, ambushes }
+
+  // Sure food may need a route that the owl's plan always strikes, where all loads would tie. So
+  // those lemmings begin by expecting one move that hits nobody, which decides for the richest.
+  owl_moves = if demands.sure_food is none { 0 } else { 1 }
+  Planner { field: proof_only(field), stakes, demands, targets, ambushes, owl_moves }
 }
 
 // Ties go to whichever move comes first, so the moves are shuffled.
@@ -153,7 +159,11 @@ fn combinations(crossings: [Crossing], count: Int) -> List<List<Crossing>> {
 
 // Has the lemmings expect this move as much as if the owl had made it in `weight` rounds.
 pub fn Planner.expect_pounces(edit self, pounces: [Crossing], weight: Int) {
-  covered = Footprint.of(pounces)
+  @expect_hits(Footprint.of(pounces), weight)
+}
+
+// The same, for a move that would catch whoever is exposed at any of these crossings.
+fn Planner.expect_hits(edit self, covered: Footprint, weight: Int) {
   @owl_moves += weight
   for edit target in @targets {
     for edit errand in target.errands { errand.hits += weight * Int(errand.exposed.meets(covered)) }
@@ -230,14 +240,23 @@ pub fn Planner.best_routes(self) -> List<Route> {
   routes_of(@best_foragers())
 }
 
+// Foragers who have a haul to make up can't stay home, and may face pounces that stop them all.
+// Every way would then tie, and the plan would keep to one. So now and then they expect a guess at
+// one crossing on each of their latest routes, which favors the ways that avoid it.
+fn Planner.keep_routes_varied(edit self, latest: [Route], round: Int) {
+  if @demands.least_haul == 0 or round % rounds_per_guess != 0 { return }
+
+  // Each guess falls one step farther along than the last, and starts again after the patch, so
+  // every part of a route gets its turn. It needn't be a move that the owl could make: there may
+  // be three crossings, and a sheltered one, such as the nest, just hits nobody.
+  steps = round / rounds_per_guess
+  @expect_hits(Footprint.of(latest.map(route => route[steps % route.size])), 1)
+}
+
 pub fn Planner.plan(edit self, rounds: Int) -> Plans {
   require rounds >= 1
   claim every routes in result.routes { @allows(routes) }
   claim every pounces in result.pounces { moves.are_legal_pounces(@field, pounces) }
-
-  // Sure food may need a route that the owl's plan always strikes, where all loads would tie.
-  // Expecting it to pass once decides that for the richest.
-  if @demands.sure_food is not none { @expect_pounces([], 1) }
 
   var plans = Plans {}
   for round in 0..rounds {
@@ -248,14 +267,7 @@ pub fn Planner.plan(edit self, rounds: Int) -> Plans {
     foragers = @best_foragers()
     for forager in foragers { @expect_route(forager.trail.route, forager.gain, 1) }
     routes = routes_of(foragers)
-
-    // Foragers who have to go out may face pounces that stop them all. Every way would then tie,
-    // and the plan would keep to one. So now and then they expect a guess along their latest
-    // routes.
-    if @demands.least_haul > 0 and round % rounds_per_guess == 0 {
-      @expect_pounces(routes.map(route => route[round / rounds_per_guess % route.size]), 1)
-    }
-
+    @keep_routes_varied(routes, round)
     plans.routes.push(routes)
   }
 

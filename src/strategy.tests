@@ -136,9 +136,11 @@ test "with food to be sure of, the reply is the best of the moves that bring it 
   field.dig(grid.line_through(corners))
 
   food = each(4, 5)
-  expected = ambushes.map(pounces => pounces.filter(crossing => not field.is_sheltered(crossing)))
+  var expected =
+    ambushes.map(pounces => pounces.filter(crossing => not field.is_sheltered(crossing)))
   var planner = planner_for(field, demands: Demands { sure_food: food })
   for pounces in expected { planner.expect_pounces(pounces, 1) }
+  expected.push([])  // Such a planner begins by expecting one pass.
 
   routes = routing.sensible_trails(field).map(trail => trail.route)
   var scores = List<Int>()
