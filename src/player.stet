@@ -163,13 +163,14 @@ spec fn is_plan_standing() -> Bool {
 pub fn ask_routes(state: Game, dice: Dice) -> List<Route> {
   claim if succeeds { moves.are_legal_routes(state.field, result) }
 
-  // Each `send` is planned, and `go` sends the latest plan, unless that or a later line was
-  // refused.
+  // No `send` is passed over or refused unread. `is_plan_standing` alone would allow that, so long
+  // as it dropped the plan.
   claim before plan_routes(_, plan) { last ask returned some(:send(typed)) and typed == plan }
   claim before read_line {
     after read_line returned line { not commands.is_send(line) or plan_routes called }
   }
 
+  // `go` sends the latest plan, unless that or a later line was refused.
   claim if succeeds {
     last ask returned some(typed) and match typed {
       :go => last plan_routes returned routes and result == routes and is_plan_standing()
