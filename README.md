@@ -1,18 +1,75 @@
 # Under the Owl's Snow
 
-An ambush game for the terminal. Lemmings dig tunnels in plain view, and send foragers through them
-in secret. The owl picks two crossings a night, catches whoever passes them, and collapses them. The
-lemmings need 70 food to see their pups through the winter, and the owl needs 12 catches. You play
-either side, and a game lasts about eight nights.
+This is an ambush game for the terminal, which you play against the computer. Lemmings dig tunnels in
+plain view, and send foragers through them in secret. A snowy owl picks two crossings a night, catches
+whoever passes them, and collapses them. You can play either side, and a game lasts about eight nights.
 
-    stet build
-    tmp/main                      # asks which side you'll play
-    tmp/main owl
-    tmp/main lemmings --seed 1    # the same seed and moves give the same game
-    tmp/main lemmings --meal 4    # a milder winter
+## A first game
+Paste this to build the game, and to play one night as the lemmings:
 
-## Playing
-The game begins by printing its rules. It reads one command a line, and prints UTF-8.
+```sh
+stet build
+printf '%s\n' 'dig d3 a3 a2' 'send a2, d1, e4 e5' 'go' | tmp/main lemmings --seed 1
+```
+
+The first line that it types digs from d3 to a3, and on to the berries at a2. The second plans three
+foragers, the last of them to e5 by way of e4, and the third sends them off. After the rules and the
+first map, the game prints this:
+
+```
+   Under the snow
+   a   b   c   d   e   f   g   h   i
+ 1 ·   ·   ·   M3  ·   ·   S3  ·   ·
+               │
+ 2 B3  ·   ·   │   ·   ·   ·   ·   ·
+   │           │
+ 3 └───────────▒───N───▒   ·   ·   S3
+                   │   │
+ 4 B3  ·   ·   ·   │   └───M3  ·   ·
+                   │
+ 5 ·   ·   S3  ·   M3  ·   ·   B3  ·
+
+The owl has chosen where to strike.
+Food in reach: a2 (7), d1 (4), e5 (4), g4 (4).
+> Where will you forage? (send PATCH, PATCH, PATCH, or pass)
+  e3-d3-c3-b3-a3-a2
+  e3-d3-d2-d1
+  e3-e4-e5
+> Ready? (go, or send again to change the routes)
+
+── Dawn ──
+The owl pounced on c3 and e4, and the snow fell in.
+  CAUGHT at c3         e3-d3-c3-b3-a3-a2
+  Home with 4 moss     e3-d3-d2-d1
+  CAUGHT at e4         e3-e4-e5
+Store: 4 delivered - 0 eaten = 4.
+Score: lemmings 4 of 70 food, owl 2 of 12 catches.
+The owl's odds were: e4 45%, f4 45%, d2 43%, b3 23%, c3 22%, a3 20%.
+Against those odds, your move could expect 6.8 food and 1.5 catches.
+Most food: yours.
+```
+
+`N` is the nest, and `▒` is the deep drift beside it. `M`, `S` and `B` are patches of moss, sedge and
+berries, with the number of loads that each has left. The game begins night 2 and then stops, since its
+input has ended. To play a whole game, start it in one of these ways, and answer its questions yourself:
+
+```sh
+tmp/main                      # It asks which side you'll play.
+tmp/main owl
+tmp/main lemmings --seed 1    # The same seed and moves give the same game.
+tmp/main lemmings --meal 4    # The pups eat less.
+```
+
+## How to play
+Each night the lemmings may dig one stretch of up to six steps. Then, in secret, they send up to three
+foragers to different patches, and the owl pounces on up to two crossings. At dawn you see both moves.
+A forager who gets home brings one load, which is 4 food from moss, 5 from sedge and 7 from berries.
+
+The lemmings win by bringing home 70 food. The owl wins by catching 12 foragers first, or if the pups go
+short, or if the thaw comes, after night 12. The pups eat 7 food a night from night 3. `--meal` makes that
+any whole number from 1 to 7, but a seed lays out the same field, and the goals stay the same.
+
+The game reads one command a line, and prints UTF-8.
 
 | Type | To |
 |-|-|
@@ -23,101 +80,71 @@ The game begins by printing its rules. It reads one command a line, and prints U
 | `hint` | see what the computer would do in your place |
 | `pass`, `map`, `help`, `quit` | skip a move, see the maps or the rules again, or leave |
 
-With `lemmings --seed 1`, the first three of those lines play this night:
-
-       a   b   c   d   e   f   g   h   i
-     1 ·   ·   ·   M3  ·   ·   S3  ·   ·
-                   │
-     2 B3  ·   ·   │   ·   ·   ·   ·   ·
-       │           │
-     3 └───────────▒───N───▒   ·   ·   S3
-                       │   │
-     4 B3  ·   ·   ·   │   └───M3  ·   ·
-                       │
-     5 ·   ·   S3  ·   M3  ·   ·   B3  ·
-
-    ── Dawn ──
-    The owl pounced on c3 and e4, and the snow fell in.
-      CAUGHT at c3         e3-d3-c3-b3-a3-a2
-      Home with 4 moss     e3-d3-d2-d1
-      CAUGHT at e4         e3-e4-e5
-    Store: 4 delivered - 0 eaten = 4.
-    Score: lemmings 4 of 70 food, owl 2 of 12 catches.
-    The owl's odds were: e4 45%, f4 45%, d2 43%, b3 23%, c3 22%, a3 20%.
-    Against those odds, your move could expect 6.8 food and 1.5 catches.
-    Most food: yours.
-
-From then on, a second map shows how many nights you've used each crossing, and names your most
-predictable ones, with how many foragers were caught at each.
-
-## A milder winter
-The pups eat 7 food a night from night 3, and the owl wins if they go short. `--meal N` makes that any
-whole number from 1 to 7, whichever side you play. A seed lays out the same field, and the last line
-says how to play the game again:
-
-    To play this winter again, use --seed 1 --meal 4.
-
-The goals stay at 70 food and 12 catches, so keeping the pups fed isn't enough. If the lemmings are
-still short of 70 when the thaw comes, after night 12, the owl wins.
+Once you've made a move, a second map shows on how many nights you've used each crossing. It names
+your most predictable ones, with how many foragers were caught at each. When the game is over, its last
+line gives the seed, so that you can play that winter again.
 
 ## The coach
 `hint` works at every question of a night, and costs no turn. It gives the move that the computer would
-choose in your seat, as a command that you can type back. Routes and pounces are drawn from a plan, so
-they come with its odds. Here's the same night, with `dig d3 a3 a2` between two hints:
+choose in your seat, as a command that you can type back, and asking again repeats it. This plays the
+same night as above, but asks for a hint after the dig, and then sends just one forager:
 
-    > Where will you dig? (dig FROM TO, or pass)
-    hint
-    Hint: dig g5-h5-h4-h3-g3-f3-e3
-    …
-    > Where will you forage? (send PATCH, PATCH, PATCH, or pass)
-    hint
-    Hint: send e3-e4-e5, e3-d3-c3-b3-a3-a2, e3-f3-f4-g4
-    The hint's odds: d2 83%, e4 82%, f4 81%, a3 52%, b3 52%, c3 52%.
+```sh
+printf '%s\n' 'dig d3 a3 a2' 'hint' 'send a2' 'go' | tmp/main lemmings --seed 1 |
+  grep -E 'Hint|hint.s odds|Against|Most'
+```
+```
+Hint: send e3-e4-e5, e3-d3-c3-b3-a3-a2, e3-f3-f4-g4
+The hint's odds: d2 83%, e4 82%, f4 81%, a3 52%, b3 52%, c3 52%.
+Against those odds, your move could expect 2.4 food and 0.7 catches.
+Most food: send e3-d3-c3-b3-a3-a2, e3-d3-d2-d1, e3-f3-f4-g4 (6.8 food, 1.5 catches).
+```
 
-A hint says when its routes win wherever the owl pounces, or else are safe on a lean night (see below),
-and when its pounces win wherever the foragers go. It depends only on the seed and the moves played, so
-asking again repeats it. Hinted routes may be worth a risk, and if some pounces against them would win
-by the twelfth catch, the hint ends with:
+The first two lines are the hint. Routes and pounces are drawn from a plan, so they come with its odds.
+A third line may say that the move is a certain win or is safe, as the next section defines them, or warn
+that the owl could win with its twelfth catch.
 
-    Careful: the owl could win tonight with its twelfth catch.
+The last two lines come at dawn, and tell a bad move from bad luck. What a move can *expect* is its food
+and catches, averaged over the computer's whole plan. The lemmings are then shown the move with the most
+food, and the owl the one with the most catches. That move is picked knowing the computer's plan, which
+a hint never does. It's called `yours` unless one of its figures prints as better for your side.
 
-Dawn tells a bad move from bad luck. What a move can *expect* is its food and catches, averaged over the
-computer's whole plan, on the field as it was when you chose. Had you sent just one forager, to a2:
+At the end, the figures for your moves are added up. Here's another game, in which the owl only passes:
 
-    Against those odds, your move could expect 2.4 food and 0.7 catches.
-    Most food: send e3-d3-c3-b3-a3-a2, e3-d3-d2-d1, e3-f3-f4-g4 (6.8 food, 1.5 catches).
-
-The owl is shown the move with the `Most catches`. That move is picked knowing the computer's plan,
-which a hint never does. It's called `yours` unless one of its figures prints as better for your side.
-Just before the verdict, the figures printed for your moves are added up:
-
-    Over the winter, your moves could expect 70.9 food and 16.0 catches. It came to 74 and 13.
+```sh
+yes pass | tmp/main owl --seed 1 --meal 4 | tail -n 4
+```
+```
+Over the winter, your moves could expect 75.8 food and 0.0 catches. It came to 72 and 0.
+The store will last until the thaw, and the owl flies south.
+You lose.
+To play this winter again, use --seed 1 --meal 4.
+```
 
 ## The computer
 Each night it keeps a list of moves for each side, and a thousand times over, adds to each list the
-best reply to the other (src/strategy.stet). Then it adds a share of moves aimed at your past nights,
-and draws its move from the list. Playing itself, it won 217 of 400 games as the lemmings.
+best reply to the other (src/strategy.stet). Then it adds a share of moves aimed at your past nights.
+That list is its plan, and it draws its move from it. Playing itself, it won 217 of 400 games as the
+lemmings. They grow more careful as they get ahead of 7 food a night, the pace that reaches 70 by the
+thaw. Smaller meals don't change that pace, so they hurry just as much.
 
-A load that would win the game counts for far more than an ordinary one. And if, after their dig, the
-computer's lemmings have routes that win wherever you pounce, those are their whole plan
-(src/endgame.stet), so the odds at dawn are 100%. Its owl does the same with pounces that win wherever
-your foragers go, by leaving too little food in reach on a lean night or the last.
+Three priorities come before those odds, in this order. The computer doesn't dig for them, but once the
+night's dig is done, they hold for every move in its plan, and for hints too.
 
-A night is *lean* when the store holds less than its meal, and routes are *safe* if you can't win that
-night wherever you pounce, by hunger, a twelfth catch or the thaw. So on night 12, only a certain win is
-safe. On a lean night that has safe routes but no certain win, the lemmings build their plan in the usual
-way, but each reply is the best of the safe ones (src/teams.stet).
-
-A night brings 21 food at most, so a move *gives up* if, even with all its foragers home, the lemmings
-would need more than 21 for each night that's left. On night 12, that's any move short of 70. If they
-needn't give up, each reply is the best of those that don't, though safety on a lean night comes first.
-They don't dig for any of this.
-
-The lemmings grow more careful as they get ahead of 7 food a night, the pace that reaches 70 by the thaw.
-Smaller meals don't change that pace, so they hurry just as much.
+1. **It takes a certain win,** if it has one. For the lemmings, that's routes that reach 70 food wherever
+   the owl pounces. For the owl, it's pounces that win tonight whatever routes are sent, or if none are.
+   That one move is then the whole plan, so its odds are 100%.
+2. **The lemmings play safe on a lean night,** if they can. A night is *lean* when the store holds less
+   than its meal. Routes are *safe* if the owl can't win that night wherever it pounces, by hunger, a
+   twelfth catch or the thaw. So on night 12, only a certain win is safe.
+3. **The lemmings don't give up,** unless every move does, or on a lean night, every safe one. A night
+   brings 21 food at most. So a move *gives up* if, even with all its foragers home, the lemmings would
+   need more than 21 for each night that's left.
 
 ## What's proved
-The rules:
+The compiler proves these statements for every game.
+
+### The rules
 - A forager is caught exactly when its route meets a pounce, and at a crossing that's in both.
 - The referee accepts a move exactly when it's legal:
   - Up to three routes run from the nest to different patches, through dug tunnels and no collapse.
@@ -137,7 +164,7 @@ The rules:
   catches, the pups have gone short or the twelfth night is over. The game stops then and no sooner,
   unless you leave. With a meal of 7, the thaw alone never decides it.
 
-Fair play:
+### Fair play
 - The computer's digs, and all the routes and pounces in its plans, are legal.
 - The computer draws its routes or pounces once, before it asks for yours, and plays what it drew.
 - Nothing that's printed before dawn is made from the move that it drew. The code that asks for your
@@ -147,25 +174,16 @@ Fair play:
   refused, such as `sned e5`, there's nothing to send.
 - The odds at dawn are worked out from the plan that the move was drawn from.
 - The habits count just the nights on which a side used each unsheltered crossing, most used first.
-- The computer's lemmings never pass up a certain win. If, after their dig, any legal routes would
-  reach 70 food wherever you pounced, every move in their plan does, and they win that night.
-- They never pass up safety on a lean night. If, after their dig, any legal routes are safe, every
-  move in their plan is, and you don't win that night.
-- They never give up when they needn't. If, after their dig, any legal routes don't give up, no move in
-  their plan does. The one exception is a lean night that has safe routes, all of which give up.
-- The computer's owl never passes up a certain win. If, after your dig, any legal pounces would win that
-  night whatever routes you sent, or if you sent none, every move in its plan does.
+- Every move in the computer's plan keeps to the three priorities above, and so do hinted routes and
+  pounces. A certain win does win that night, and after safe routes, the owl hasn't won.
 
-The coach:
+### The coach
 - A hint is made from just the game that you can see, the seed and the number of the night, and never
   from the computer's move. Asking for one changes nothing.
 - Every move that's chosen for a hint, or as the best at dawn, is legal for its night.
-- After your dig, hinted routes never pass up a certain win, nor safety on a lean night, and give up
-  only when the computer's lemmings may. A hinted dig is only proved to be legal, and may miss a stretch
-  that would do better.
-- Hinted pounces never pass up a certain win, and the coach finds them to be one exactly when they are.
-- The coach finds its routes to be a certain win exactly when they are. Failing that, on a lean night,
-  it finds them safe exactly when they are.
+- A hinted dig is only proved to be legal, and may miss a stretch that would do better.
+- The coach finds its move to be a certain win exactly when it is. Failing that, on a lean night, it
+  finds its routes safe exactly when they are.
 - The coach finds a risk of the twelfth catch exactly when some legal pounces against its routes would
   bring the owl to 12 catches or more, and leave the lemmings short of 70.
 - The figures at dawn are for your move and the best one, against the plan that the computer drew from,
@@ -175,25 +193,25 @@ The coach:
   could expect more catches than the best, or as many with less food.
 - A habit's catches are the foragers that the referee recorded as caught at that crossing.
 
-## Where the proofs stop
-They don't rule out a crash or a hang. That a new field has room for its patches, none next to the drift
-and no collapse, is checked at run time.
-
-The rest is only tested:
-- Reading `--meal` and the other options.
-- Reading a line as a command, filling in the way between its corners or stops, and that a legal
-  `dig`, `send` or `go`, or the lemmings' `pass`, isn't met with the same question again.
-- All that's printed, including the maps, the percentages in the odds and the words of the verdict,
-  and that the seed is kept back until the end.
-- The coach's words, that its commands mean just its moves when typed back, the winter's totals, and
-  that a `send` stands after a blank line, `hint`, `map` or `help`. That a hint's random numbers are
+## What's only tested
+The proofs don't rule out a crash or a hang. That a new field has room for its patches, none next to the
+drift and no collapse, is checked at run time. These things are only tested:
+- The options are read correctly, including `--meal`.
+- A line is read as the right command, and the way between its corners or stops is filled in.
+- A legal `dig`, `send` or `go`, or the lemmings' `pass`, isn't met with the same question again. A `send`
+  stands after a blank line, `hint`, `map` or `help`.
+- All that's printed is right, including the maps, the percentages in the odds, the coach's words, the
+  winter's totals and the verdict. The seed is kept back until the end.
+- The coach's commands mean just its moves when they're typed back, and a hint's random numbers are
   unrelated to the computer's.
-- That a move is drawn as often as its odds say.
-- How a field is laid out, and where the computer digs.
-- How good the computer's moves and the hints are, beyond certain wins, safety on a lean night and not
-  giving up.
-- That the searches for the best reply that's safe, or that doesn't give up, find it and don't crash.
-  That such plans are varied, and that a safe plan learns your habits.
+- A move is drawn as often as its odds say.
+- A new field has enough food, with the moss in reach, and the computer digs its way to more.
+- Beyond the three priorities, the computer's moves and the hints are good ones.
+- The searches for the best reply that's safe, or that doesn't give up, find it and don't crash. Such
+  plans are varied, and a safe plan learns your habits.
+
+`stet prove` checks the proofs, and `stet test --scripts` runs all the tests. Each module's tests are
+beside it, and those in src/end_to_end type games into the whole program.
 
 test/play.py plays whole games against the built program. It follows the tunnels, collapses, loads
 and habits from the first map and the moves alone, and checks every later map, each night's results
