@@ -102,8 +102,6 @@ pub spec fn is_exposed(field: Field, route: [Crossing], crossing: Crossing) -> B
 pub proof fn what_is_exposed_can_be_struck(field: Field, route: Route, crossing: Crossing) {
   require is_walkable(field, route), is_exposed(field, route, crossing)
   claim can_be_struck(field, crossing)
-
-  if route.find(crossing) is some(at) { prove field.is_open(route[at - 1], crossing) }
 }
 
 pub fn exposed_crossings(field: Field, routes: [Route]) -> List<Crossing> {

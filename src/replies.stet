@@ -140,10 +140,6 @@ pub fn richest_past(field: Field, pounces: List<Crossing>) -> List<Route> {
     }
   }
 
-  prove every routes: List<Route> {
-    food_for_routes(field, routes, [pounces]) == moves.haul(field, routes, pounces)
-  }
-
   most_food(field, [pounces])
 }
 

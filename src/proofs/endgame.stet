@@ -49,6 +49,7 @@ proof fn may_strike_both(field: Field, routes: [Route], food: Int, one: Crossing
   }
 
   if routes.first_where(route => moves.is_exposed(field, route, other)) is some(route) {
+    // The same goes for the other crossing.
     moves.what_is_exposed_can_be_struck(field, route, other)
   }
 }
