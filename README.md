@@ -133,13 +133,14 @@ night's dig is done, they hold for every move in its plan, and for hints too.
 
 1. **It takes a certain win,** if it has one. For the lemmings, that's routes that reach 70 food wherever
    the owl pounces. For the owl, it's pounces that win tonight whatever routes are sent, or if none are.
-   That one move is then the whole plan, so its odds are 100%.
 2. **The lemmings play safe on a lean night,** if they can. A night is *lean* when the store holds less
    than its meal. Routes are *safe* if the owl can't win that night wherever it pounces, by hunger, a
    twelfth catch or the thaw. So on night 12, only a certain win is safe.
 3. **The lemmings don't give up,** unless every move does, or on a lean night, every safe one. A night
    brings 21 food at most. So a move *gives up* if, even with all its foragers home, the lemmings would
    need more than 21 for each night that's left.
+
+A certain win is a plan of just one move, so its odds are 100%.
 
 ## What's proved
 The compiler proves these statements for every game.
@@ -206,7 +207,8 @@ drift and no collapse, is checked at run time. These things are only tested:
   unrelated to the computer's.
 - A move is drawn as often as its odds say.
 - A new field has enough food, with the moss in reach, and the computer digs its way to more.
-- Beyond the three priorities, the computer's moves and the hints are good ones.
+- A certain win has odds of 100%. Beyond the three priorities, the computer's moves and the hints are
+  good ones.
 - The searches for the best reply that's safe, or that doesn't give up, find it and don't crash. Such
   plans are varied, and a safe plan learns your habits.
 
